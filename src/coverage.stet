@@ -1,0 +1,81 @@
+// How well the seats are served. Levels and gains are whole tenths of a decibel, so a seat is
+// judged by just the number that's printed for it.
+
+const standard_field = 0.4  // A/m
+const tolerance = 30
+
+// A field this small is only the rounding error of one that cancels out.
+const silence = -2000
+
+// A field's strength, where 0 is the standard field.
+pub type Level = Int where -10_000 <= it <= 10_000
+
+pub type Verdict = weak | good | too_strong
+
+// The result of feeding a layout with the current that suits it best.
+pub data Coverage {
+  gain: Int,  // above one ampere in one turn
+  weak: Size,
+  good: Size,
+  too_strong: Size,
+  spread: Int,  // from the weakest seat to the strongest
+}
+
+// A hearing aid responds alike to an upward field and a downward one.
+pub fn level_of(field: F64) -> Level {
+  tenths = max(200.0 * (field.abs() / standard_field).log10(), F64(silence))
+  tenths.round().to_int(silence, 10_000) else panic("the field at an ear is finite")
+}
+
+pub fn verdict(level: Int) -> Verdict {
+  claim (result == :weak) == (level < -30)
+  claim (result == :too_strong) == (level > 30)
+
+  if level < -tolerance { :weak } else if level > tolerance { :too_strong } else { :good }
+}
+
+// Returns the gain that makes the most seats good, and puts the standard field midway between the
+// weakest and the strongest of them. Of several such groups of seats, it serves the one that needs
+// the least current. Returns none if no seat has any field.
+fn best_gain(levels: [Level]) -> Int? {
+  var rising = levels.filter(level => level > silence)
+  rising.sort_by_int(level => level)
+
+  var gain: Int? = none, most = 0, low = 0
+  for high, level in rising {
+    while level - rising[low] > 2 * tolerance { low += 1 }
+    if high - low + 1 >= most {
+      most = high - low + 1
+      gain = -(rising[low] + level).floor_div(2)
+    }
+  }
+
+  gain
+}
+
+// `levels` has each seat's level for one ampere in one turn. Returns none if no current would help.
+pub fn cover(levels: [Level]) -> Coverage? {
+  // Each seat is counted once, and under the right heading.
+  claim if result is some(coverage) {
+    coverage.weak + coverage.good + coverage.too_strong == levels.size
+      and coverage.weak == levels.count(level => level + coverage.gain < -30)
+      and coverage.good == levels.count(level => -30 <= level + coverage.gain <= 30)
+      and coverage.too_strong == levels.count(level => level + coverage.gain > 30)
+  }
+
+  gain = try best_gain(levels)
+  var weak = 0, good = 0, too_strong = 0
+  for level in levels {
+    match verdict(level + gain) {
+      :weak => weak += 1
+      :good => good += 1
+      :too_strong => too_strong += 1
+    }
+  }
+
+  spread = (try levels.max()) - (try levels.min())
+  Coverage { gain, weak, good, too_strong, spread }
+}
+
+// The current times the number of turns.
+pub fn Coverage.ampere_turns(self) -> F64 { 10.0.pow(F64(@gain) / 200.0) }
