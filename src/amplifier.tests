@@ -1,0 +1,32 @@
+const wire = Wire { cross_section: 1.5, max_turns: 10, lead: 0 }
+const one_ohm = Load { resistance: 1.0, inductance: 0.0 }
+
+test "a layout may use all of both ratings, and no more" {
+  amplifier = Amplifier { amps: 4.0, volts: 8.0 }
+  expect amplifier.can_supply(Drive { turns: 1, amps: 4.0, volts: 8.0 })
+  expect not amplifier.can_supply(Drive { turns: 1, amps: 4.001, volts: 8.0 })
+  expect not amplifier.can_supply(Drive { turns: 1, amps: 4.0, volts: 8.001 })
+  expect not amplifier.can_supply(Drive { turns: 1, amps: 4.0, volts: F64.nan() })
+}
+
+test "turns are added until the current is small enough" {
+  expect Amplifier { amps: 4.0, volts: 20.0 }.best_drive(wire, one_ohm, 9.0)
+    == Drive { turns: 3, amps: 3.0, volts: 9.0 }
+}
+
+test "with a long lead, another turn can lower the voltage" {
+  long_lead = Wire { ..wire, lead: 100_000 }
+  expect Amplifier { amps: 10.0, volts: 12.0 }.best_drive(long_lead, one_ohm, 5.0).turns == 2
+}
+
+test "when the turns that cure the current need too much voltage, the closest miss is given" {
+  amplifier = Amplifier { amps: 4.0, volts: 20.0 }
+  drive = amplifier.best_drive(wire, Load { resistance: 1.0, inductance: 100e-6 }, 9.0)
+  expect drive.turns == 2 and not amplifier.can_supply(drive)
+}
+
+test "no more turns are used than the wire allows" {
+  amplifier = Amplifier { amps: 4.0, volts: 20.0 }
+  drive = amplifier.best_drive(Wire { ..wire, max_turns: 2 }, one_ohm, 9.0)
+  expect drive.turns == 2 and not amplifier.can_supply(drive)
+}
