@@ -1,0 +1,16 @@
+// All that's known of a hall before its loop is laid out.
+import ./amplifier { Amplifier }
+import ./field { Ear }
+import ./geometry { Area, Segment }
+import ./impedance { Wire }
+
+pub data Seat { name: Text, ear: Ear }
+
+pub data Hall {
+  room: Area,
+  seats: List<Seat>,
+  routes: List<Segment>,  // where wire may go, unless it would touch a forbidden area
+  forbidden: List<Area>,
+  amplifier: Amplifier,
+  wire: Wire,
+}
