@@ -34,3 +34,11 @@ pub fn figure_eight(width: Millimeters, length: Millimeters) -> Circuit {
     ],
   }
 }
+
+// The routes around a grid of square cells, each of one meter.
+pub fn grid(columns: Int, rows: Int) -> List<Segment> {
+  var routes = List<Segment>()
+  for x in 0..=columns { routes.push(segment(1000 * x, 0, 1000 * x, 1000 * rows)) }
+  for y in 0..=rows { routes.push(segment(0, 1000 * y, 1000 * columns, 1000 * y)) }
+  routes
+}
