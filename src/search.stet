@@ -1,0 +1,133 @@
+// Finds the layouts that a network of routes allows.
+//
+// A handful of routes allow thousands, and a fine grid more than could ever be listed. So the
+// search goes in rounds, each of which lets a layout bend at one more junction. It ends when that
+// limit no longer holds anything back, or when a round takes too many steps.
+import ./circuit { Circuit }
+import ./geometry { Point }
+import ./network { Heading, Network, NodeId, heading_from }
+
+pub table Shape | title: Str {
+  perimeter     | "perimeter"
+}
+
+pub data Layout { shape: Shape, circuit: Circuit }
+
+// If it isn't complete, the routes may allow layouts that bend at more junctions than these.
+pub data Found { layouts: List<Layout>, is_complete: Bool }
+
+type OutOfSteps {}
+
+// A path that doesn't cross itself, with both of its ends.
+type Trail { nodes: List<NodeId>, bends_left: Int }
+
+// A node on the trail that's being followed. `heading` is the way that the trail came in.
+type Visit { node: NodeId, heading: Heading, bends_left: Int, exits_tried: Size = 0 }
+
+type Round {
+  network: read Network,
+  steps_left: Int,
+  is_on_trail: List<Bool>,
+  layouts: List<Layout> = [],
+  reached_bend_limit: Bool = false,
+}
+
+fn Round.spend(edit self, steps: Size) {
+  if steps > @steps_left { fail OutOfSteps {} }
+  @steps_left -= steps
+}
+
+// Returns every trail that leaves `start` by that heading and ends at a goal. A trail never goes
+// on past a boundary node, and each goal has to be one.
+fn Round.trails(
+  edit self,
+  start: NodeId,
+  heading: Heading,
+  bends: Int,
+  is_boundary: fn(NodeId) -> Bool,
+  is_goal: fn(NodeId) -> Bool,
+) -> List<Trail> {
+  var trails = List<Trail>(), visits = List<Visit>()
+  var next: Visit? =
+    @network.nodes[start].neighbor(heading).map(node => Visit { node, heading, bends_left: bends })
+
+  loop {
+    @spend(1)
+    if next is some(visit) and not @is_on_trail[visit.node] {
+      if visit.bends_left < 0 {
+        @reached_bend_limit = true
+      } else if not is_boundary(visit.node) {
+        @is_on_trail[visit.node] = true
+        visits.push(visit)
+      } else if is_goal(visit.node) {
+        @spend(visits.size)
+        nodes = [start] + visits.map(passed => passed.node) + [visit.node]
+        trails.push(Trail { nodes, bends_left: visit.bends_left })
+      }
+    }
+
+    while visits.last() is some(last) and last.exits_tried == 3 {
+      @is_on_trail[last.node] = false
+      _ = visits.pop()
+    }
+
+    if visits.is_empty() { return trails }
+    next = visits[visits.size - 1].try_next_exit(@network)
+  }
+}
+
+// Tries straight on, then left and then right. Returns none if there's no link that way.
+fn Visit.try_next_exit(edit self, network: Network) -> Visit? {
+  heading = [@heading, @heading.left, @heading.left.back][@exits_tried]
+  @exits_tried += 1
+  here = network.nodes[@node]
+  bends = if heading != @heading and here.is_junction() { 1 } else { 0 }
+  Visit { node: try here.neighbor(heading), heading, bends_left: @bends_left - bends }
+}
+
+// Makes a circuit from a ring of nodes, leaving out those where the wire goes straight on.
+fn circuit_through(network: Network, ring: [NodeId]) -> Circuit {
+  var corners = List<Point>()
+  for at, id in ring {
+    before = network.nodes[ring[(at + ring.size - 1) % ring.size]].point
+    here = network.nodes[id].point
+    after = network.nodes[ring[(at + 1) % ring.size]].point
+    if heading_from(before, here) != heading_from(here, after) { corners.push(here) }
+  }
+
+  Circuit { corners }
+}
+
+fn Round.add(edit self, shape: Shape, ring: [NodeId]) {
+  @spend(ring.size)
+  @layouts.push(Layout { shape, circuit: circuit_through(@network, ring) })
+}
+
+// A ring's first node, in the network's order, is a south-west corner. Leaving that node eastward
+// and passing no earlier one finds each ring once, and counterclockwise.
+fn Round.add_all(edit self, max_bends: Int) {
+  for start in 0..@network.nodes.size {
+    corner = @network.nodes[start]
+    if corner.neighbor(:north) is none { continue }
+
+    bends = if corner.is_junction() { max_bends - 1 } else { max_bends }
+    for trail in @trails(start, :east, bends, id => id <= start, id => id == start) {
+      ring = trail.nodes[..trail.nodes.size - 1]
+      @add(:perimeter, ring)
+    }
+  }
+}
+
+// Returns the layouts of the last round that took no more than `max_steps`.
+pub fn find_layouts(network: Network, max_steps: Size) -> Found {
+  var layouts = List<Layout>(), max_bends = 0
+  loop {
+    is_on_trail = List.filled(network.nodes.size, false)
+    var round = Round { network, steps_left: max_steps, is_on_trail }
+    round.add_all(max_bends) catch OutOfSteps(_) { return Found { layouts, is_complete: false } }
+
+    layouts = take round.layouts
+    if not round.reached_bend_limit { return Found { layouts, is_complete: true } }
+    max_bends += 1
+  }
+}
