@@ -9,6 +9,7 @@ import ./network { Heading, Network, NodeId, heading_from }
 
 pub table Shape | title: Str {
   perimeter     | "perimeter"
+  figure_eight  | "figure-eight"
 }
 
 pub data Layout { shape: Shape, circuit: Circuit }
@@ -103,6 +104,39 @@ fn Round.add(edit self, shape: Shape, ring: [NodeId]) {
   @layouts.push(Layout { shape, circuit: circuit_through(@network, ring) })
 }
 
+// Adds a figure-eight for each trail across the inside of a counterclockwise ring.
+fn Round.add_figure_eights(edit self, ring: [NodeId], bends: Int) {
+  var positions = Map<NodeId, Size>()
+  for at, id in ring { positions[id] = at }
+
+  for from, id in ring {
+    node = @network.nodes[id]
+    if not node.is_junction() { continue }
+
+    // The inside is on the left, between the way ahead and the way back.
+    ahead = @network.nodes[ring[(from + 1) % ring.size]].point
+    behind = @network.nodes[ring[(from + ring.size - 1) % ring.size]].point
+    var heading = heading_from(node.point, ahead).left
+    while heading != heading_from(node.point, behind) {
+      crossings =
+        @trails(id, heading, bends, end => positions.has(end), end => positions[end] > from)
+      for crossing in crossings {
+        to = positions[crossing.nodes[crossing.nodes.size - 1]]
+        @add(:figure_eight, figure_eight_through(ring, from, to, crossing.nodes))
+      }
+
+      heading = heading.left
+    }
+  }
+}
+
+// `crossing` joins two positions in the ring. The wire goes forward around one side of the ring and
+// backward around the other, and comes home along the crossing both times.
+fn figure_eight_through(ring: [NodeId], from: Size, to: Size, crossing: [NodeId]) -> List<NodeId> {
+  home = crossing[1..].reversed()
+  ring[from..to] + home + ring[..from + 1].reversed() + ring[to + 1..].reversed() + home
+}
+
 // A ring's first node, in the network's order, is a south-west corner. Leaving that node eastward
 // and passing no earlier one finds each ring once, and counterclockwise.
 fn Round.add_all(edit self, max_bends: Int) {
@@ -114,6 +148,7 @@ fn Round.add_all(edit self, max_bends: Int) {
     for trail in @trails(start, :east, bends, id => id <= start, id => id == start) {
       ring = trail.nodes[..trail.nodes.size - 1]
       @add(:perimeter, ring)
+      @add_figure_eights(ring, trail.bends_left)
     }
   }
 }

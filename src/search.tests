@@ -41,3 +41,102 @@ test "a search that runs out of steps says so, and keeps the simplest layouts" {
   expect not found.is_complete
   expect found.layouts.any(layout => layout.circuit == rectangle(8000, 8000))
 }
+
+test "a route across the room allows one figure-eight" {
+  expect circuits(grid(2, 1), :figure_eight).map(circuit => circuit.corners) == [
+    [
+      point(1000, 0),
+      point(2000, 0),
+      point(2000, 1000),
+      point(1000, 1000),
+      point(1000, 0),
+      point(0, 0),
+      point(0, 1000),
+      point(1000, 1000),
+    ],
+  ]
+}
+
+// The model below works on a grid of three by three cells, and thinks of a layout as the cells that
+// it encloses. A region has a bit for each cell.
+
+fn has_cell(region: Int, column: Int, row: Int) -> Bool {
+  0 <= column < 3 and 0 <= row < 3 and ((region >> (3 * row + column)) & 1) == 1
+}
+
+// The middle of each cell's side that has the region on just one side of it.
+fn outline(region: Int) -> List<Point> {
+  var sides = List<Point>()
+  for x in 0..=3 {
+    for y in 0..=3 {
+      is_in = has_cell(region, x, y)
+      if is_in != has_cell(region, x - 1, y) { sides.push(point(1000 * x, 1000 * y + 500)) }
+      if is_in != has_cell(region, x, y - 1) { sides.push(point(1000 * x + 500, 1000 * y)) }
+    }
+  }
+
+  sides
+}
+
+// An outline is one ring if it never touches itself, and has four more outer corners than inner.
+fn is_ring(region: Int) -> Bool {
+  var corners = 0
+  for x in 0..=3 {
+    for y in 0..=3 {
+      around = [(x, y), (x - 1, y - 1), (x - 1, y), (x, y - 1)].map(
+        ((column, row)) => has_cell(region, column, row)
+      )
+      inside = around.count(is_in => is_in)
+      if inside == 2 and around[0] == around[1] { return false }
+      if inside == 1 { corners += 1 }
+      if inside == 3 { corners -= 1 }
+    }
+  }
+
+  corners == 4
+}
+
+// The regions that the wire goes around in one direction and in the other, the smaller number
+// first.
+fn lobes(circuit: Circuit) -> (Int, Int) {
+  var counterclockwise = 0, clockwise = 0
+  for cell in 0..9 {
+    (x, y) = (1000 * (cell % 3) + 500, 1000 * (cell / 3) + 500)
+    winding = circuit.segments()
+      .filter(run => run.from.x > x and (run.from.y < y) != (run.to.y < y))
+      .sum(run => (run.to.y - run.from.y).sign())
+    expect winding.abs() <= 1
+    if winding == 1 { counterclockwise += 1 << cell }
+    if winding == -1 { clockwise += 1 << cell }
+  }
+
+  (min(counterclockwise, clockwise), max(counterclockwise, clockwise))
+}
+
+fn expect_every_layout_once(blocked: [Point]) {
+  rings = List
+    .filled_by(512, region => region)
+    .filter(region => is_ring(region) and not outline(region).any(side => blocked.has(side)))
+  var expected = rings.map(region => (0, region))
+  for a in rings {
+    for b in rings {
+      if a < b and (a & b) == 0 and is_ring(a | b) { expected.push((a, b)) }
+    }
+  }
+
+  forbidden = blocked.map(spot => area(spot.x, spot.y, spot.x, spot.y))
+  found = find_layouts(Network(grid(3, 3), forbidden), plenty)
+  expect found.is_complete
+  expect found.layouts.map(layout => lobes(layout.circuit)).sorted() == expected.sorted()
+  for layout in found.layouts {
+    expect (layout.shape == :perimeter) == (lobes(layout.circuit).0 == 0)
+  }
+}
+
+test "every layout of an open grid is found once" { expect_every_layout_once([]) }
+
+test "every layout that avoids the forbidden spots is found once" (picks: List<u8>) {
+  // A checkerboard's outline has all of the inner sides, and the whole grid's has the outer ones.
+  sides = outline(0b010_101_010) + outline(511)
+  expect_every_layout_once(picks.map(pick => sides[Int(pick) % sides.size]))
+}
