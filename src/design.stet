@@ -1,0 +1,60 @@
+// What a layout would do in the hall, and which of several is best.
+import ./amplifier { Amplifier, Drive }
+import ./circuit { Circuit }
+import ./coverage { Coverage, Level, cover, level_of }
+import ./field { vertical_field }
+import ./hall { Hall }
+import ./search { Layout }
+
+// A layout with its current and turns. The amplifier may or may not be able to drive it.
+pub data Design { layout: Layout, coverage: Coverage, drive: Drive, wire_length: Int }
+
+// Each seat's level for one ampere in one turn.
+pub fn seat_levels(hall: Hall, circuit: Circuit) -> List<Level> {
+  claim result.size == hall.seats.size
+
+  segments = circuit.segments()
+  hall.seats.map(seat => level_of(vertical_field(segments, seat.ear)))
+}
+
+// Returns none if the layout makes no field at any seat.
+pub fn assess(hall: Hall, layout: Layout) -> Design? {
+  claim if result is some(design) {
+    design.coverage.weak + design.coverage.good + design.coverage.too_strong == hall.seats.size
+      and 1 <= design.drive.turns <= hall.wire.max_turns
+  }
+
+  coverage = try cover(seat_levels(hall, layout.circuit))
+  load = hall.wire.load(layout.circuit.segments())
+  drive = hall.amplifier.best_drive(hall.wire, load, coverage.ampere_turns())
+  wire_length = hall.wire.total_length(layout.circuit.length(), drive.turns)
+  Design { layout, coverage, drive, wire_length }
+}
+
+// The smaller, the more even.
+pub fn Design.unevenness(self) -> (Int, Int) { (-@coverage.good, @coverage.spread) }
+
+// Of equally even designs, the one with less wire comes first.
+pub fn Design.rank(self) -> ((Int, Int), Int) { (@unevenness(), @wire_length) }
+
+pub spec fn is_within(drive: Drive, amplifier: Amplifier) -> Bool {
+  drive.amps <= amplifier.amps and drive.volts <= amplifier.volts
+}
+
+pub spec fn is_as_even(a: Coverage, b: Coverage) -> Bool {
+  a.good > b.good or (a.good == b.good and a.spread <= b.spread)
+}
+
+// Returns the most even design that the amplifier can drive.
+pub fn choose(designs: [Design], amplifier: Amplifier) -> Design? {
+  claim (result is none) == every design in designs { not is_within(design.drive, amplifier) }
+  claim if result is some(chosen) {
+    is_within(chosen.drive, amplifier)
+      and (any design in designs { identical(design, chosen) })
+      and every design in designs {
+        if is_within(design.drive, amplifier) { is_as_even(chosen.coverage, design.coverage) }
+      }
+  }
+
+  designs.filter(design => amplifier.can_supply(design.drive)).min_by(design => design.rank())
+}

@@ -1,0 +1,73 @@
+import ./amplifier { Amplifier }
+import ./field { vertical_field }
+import ./halls { hall_with, seat }
+import ./shapes { area, point, rectangle }
+
+const plenty = 1_000_000
+
+fn chosen_for(hall: Hall) -> Design { lay_out(hall, plenty).chosen else panic("a layout fits") }
+
+// In the perimeter's field, the seats by the end walls are stronger than those further in.
+fn two_sided_hall() -> Hall {
+  hall_with([seat(2000, 5000), seat(8000, 5000), seat(12_000, 5000), seat(18_000, 5000)])
+}
+
+test "a figure-eight wins when its crossing is in an aisle" {
+  expect chosen_for(two_sided_hall()).layout.shape == :figure_eight
+}
+
+test "the perimeter wins when someone sits over the crossing" {
+  var hall = two_sided_hall()
+  hall.seats.push(seat(10_000, 5000))
+  expect chosen_for(hall).layout.circuit == rectangle(20_000, 10_000)
+}
+
+test "of equally even layouts, the one with less wire wins" {
+  expect chosen_for(hall_with([seat(5000, 5000)])).layout.circuit == rectangle(10_000, 10_000)
+}
+
+test "a more even layout that needs too much voltage is rejected, and reported" {
+  hall = Hall { ..two_sided_hall(), amplifier: Amplifier { amps: 10.0, volts: 6.75 } }
+  plan = lay_out(hall, plenty)
+  expect plan.chosen?.layout.shape == :perimeter
+  expect plan.out_of_reach is some(missed)
+    and missed.layout.shape == :figure_eight
+    and missed.drive.volts > 6.75
+}
+
+test "nothing is chosen if the amplifier can drive nothing" {
+  hall = Hall { ..two_sided_hall(), amplifier: Amplifier { amps: 0.1, volts: 20.0 } }
+  plan = lay_out(hall, plenty)
+  expect plan.chosen is none and plan.out_of_reach is not none
+  expect plan.summaries.map(summary => (summary.compared, summary.rejected)) == [(3, 3), (1, 1)]
+}
+
+test "a layout that's silent at every seat is rejected" {
+  plan = lay_out(hall_with([seat(10_000, 3000), seat(10_000, 5000)]), plenty)
+  expect plan.summaries[1].rejected == 1 and plan.out_of_reach is none
+}
+
+test "the chosen current and turns give the seats the field that's counted" (
+  first: (u8, u8),
+  others: List<(u8, u8)>,
+  amps: u8,
+  spot: (u8, u8),
+) {
+  (spot_x, spot_y) = (Int(spot.0) % 5 * 5000, Int(spot.1) % 3 * 5000)
+  hall = Hall {
+    ..hall_with(([first] + others).map(((x, y)) => seat(78 * Int(x), 39 * Int(y)))),
+    amplifier: Amplifier { amps: 1.0 + F64(amps) / 16.0, volts: 40.0 },
+    forbidden: [area(spot_x, spot_y, spot_x, spot_y)],
+  }
+
+  chosen = lay_out(hall, plenty).chosen else return
+  segments = chosen.layout.circuit.segments()
+  fields = hall.seats.map(each_seat => {
+    vertical_field(segments, each_seat.ear).abs() * chosen.drive.amps * F64(chosen.drive.turns)
+  })
+
+  // These are 400 mA/m, less and more 3.05 dB, which is where a level stops rounding to 3.0.
+  expect fields.count(field => field < 0.4 * 10.0.pow(-3.05 / 20.0)) == chosen.coverage.weak
+  expect fields.count(field => field > 0.4 * 10.0.pow(3.05 / 20.0)) == chosen.coverage.too_strong
+  expect not segments.any(segment => segment.bounds().has(point(spot_x, spot_y)))
+}
