@@ -3,7 +3,7 @@ import ./amplifier { Amplifier, Drive }
 import ./circuit { Circuit }
 import ./coverage { Coverage, Level, cover, level_of }
 import ./field { vertical_field }
-import ./hall { Hall }
+import ./hall { Hall, Seat }
 import ./search { Layout }
 
 // A layout with its current and turns. The amplifier may or may not be able to drive it.
@@ -57,4 +57,18 @@ pub fn choose(designs: [Design], amplifier: Amplifier) -> Design? {
   }
 
   designs.filter(design => amplifier.can_supply(design.drive)).min_by(design => design.rank())
+}
+
+// A seat's level at the design's current.
+pub data Reading { seat: Seat, level: Int }
+
+pub fn Design.readings(self, hall: Hall) -> List<Reading> {
+  claim result.size == hall.seats.size
+  claim every at in 0..result.size { result[at].seat == hall.seats[at] }
+
+  levels = seat_levels(hall, @layout.circuit)
+  List.filled_by(levels.size, at => Reading {
+    seat: hall.seats[at],
+    level: levels[at] + @coverage.gain,
+  })
 }

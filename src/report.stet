@@ -1,0 +1,142 @@
+// Puts a plan into words.
+import unicode
+import ./coverage { verdict }
+import ./design { Design, Reading }
+import ./geometry { Point, meters }
+import ./hall { Hall }
+import ./impedance { test_hertz }
+import ./plan { Plan, Summary }
+
+const points_per_line = 5
+
+// Beyond 60 dB a field has all but canceled out, and the exact figure means nothing.
+const largest_useful_level = 600
+
+fn place(point: Point) -> Text { "({meters(point.x)}, {meters(point.y)})" }
+
+// Rounds up, so that the wire isn't cut short.
+fn length_text(millimeters: Int) -> Text {
+  "{(F64(millimeters.ceil_div(100)) / 10.0).to_fixed(1)} m"
+}
+
+fn decibels(tenths: Int) -> Text { "{(F64(tenths) / 10.0).to_fixed(1)} dB" }
+
+fn spread_text(spread: Int) -> Text {
+  if spread > largest_useful_level { "over 60 dB" } else { decibels(spread) }
+}
+
+fn level_text(level: Int) -> Text {
+  if level < -largest_useful_level { return "no signal" }
+  if level > 0 { "+{decibels(level)}" } else { decibels(level) }
+}
+
+fn columns(rows: [List<Text>]) -> Text {
+  unicode.format_table(rows, []).lines().map(line => "  {line}\n").join("")
+}
+
+fn headline(hall: Hall, design: Design) -> Text {
+  (drive, coverage) = (design.drive, design.coverage)
+  var wire = "{length_text(design.wire_length)} of {hall.wire.cross_section} mm2 copper"
+  if hall.wire.lead > 0 {
+    wire += ", including both wires of the {meters(hall.wire.lead)} m lead"
+  }
+
+  "Most even layout: {design.layout.shape.title}\n" + columns([
+    ["Turns", "{drive.turns}"],
+    ["Current", "{drive.amps.to_fixed(2)} A (the amplifier has {hall.amplifier.amps} A)"],
+    ["Voltage", "{drive.volts.to_fixed(2)} V at {test_hertz} Hz (it has {hall.amplifier.volts} V)"],
+    ["Wire", wire],
+    ["Seats", "{coverage.weak} weak, {coverage.good} good, {coverage.too_strong} too strong"],
+    ["Spread", "{spread_text(coverage.spread)} from the weakest seat to the strongest"],
+  ])
+}
+
+fn directions(design: Design) -> Text {
+  corners = design.layout.circuit.corners
+  stops = (corners + [corners[0]]).map(corner => place(corner))
+  lines = stops.chunks(points_per_line).map(line => line.join(" -> ")).join(" ->\n  ")
+  "Lay each turn through these points, in meters east and north:\n  {lines}\n"
+}
+
+fn seat_list(title: Str, readings: [Reading]) -> Text {
+  "{title}, against the standard 400 mA/m:\n" + columns(readings.map(reading => [
+    reading.seat.name,
+    place(reading.seat.ear.over),
+    level_text(reading.level),
+    verdict(reading.level).name.replace("_", " "),
+  ]))
+}
+
+// The seats that aren't good, with the weakest first.
+fn troubled(readings: [Reading]) -> List<Reading> {
+  claim every reading in readings {
+    if reading.level.abs() > 30 { result.has(reading) }
+  }
+
+  readings.filter(reading => verdict(reading.level) != :good).sorted_by(reading => reading.level)
+}
+
+fn summary_row(summary: Summary) -> List<Text> {
+  counts: List<Text> = [summary.shape.title, "{summary.compared}", "{summary.rejected}"]
+  best = summary.best else return counts
+  counts + [
+    "{best.coverage.good}",
+    spread_text(best.coverage.spread),
+    "{best.drive.turns}",
+    "{best.drive.amps.to_fixed(2)} A",
+    "{best.drive.volts.to_fixed(2)} V",
+    length_text(best.wire_length),
+  ]
+}
+
+fn comparison(plan: Plan) -> Text {
+  var rows: List<List<Text>> = [
+    ["Shape", "Compared", "Rejected", "Good", "Spread", "Turns", "Current", "Voltage", "Wire"],
+  ]
+  for summary in plan.summaries { rows.push(summary_row(summary)) }
+  "The best of each shape that the amplifier can drive:\n" + columns(rows)
+}
+
+fn near_miss(design: Design) -> Text {
+  (drive, coverage) = (design.drive, design.coverage)
+  "A larger amplifier could drive a {design.layout.shape.title} with "
+    + "{coverage.good.with_noun("good seat", "good seats")}\n"
+    + "and a spread of {spread_text(coverage.spread)}. With {drive.turns.with_noun("turn", "turns")}, "
+    + "it needs {drive.amps.to_fixed(2)} A and {drive.volts.to_fixed(2)} V.\n"
+}
+
+fn design_sections(hall: Hall, design: Design, lists_all_seats: Bool) -> List<Text> {
+  readings = design.readings(hall)
+  var sections: List<Text> = [headline(hall, design), directions(design)]
+  if lists_all_seats {
+    sections.push(seat_list("All seats", readings))
+  } else if design.coverage.good < readings.size {
+    sections.push(seat_list("Seats that aren't good", troubled(readings)))
+  }
+
+  sections
+}
+
+pub fn write(hall: Hall, plan: Plan, lists_all_seats: Bool) -> Text {
+  has_layouts = plan.summaries.any(summary => summary.compared > 0)
+  var sections: List<Text> = if plan.chosen is some(design) {
+    design_sections(hall, design, lists_all_seats)
+  } else if has_layouts {
+    ["No layout: the amplifier can't drive any of those that were compared.\n"]
+  } else if plan.is_complete {
+    ["No layout: the routes make no closed circuit that avoids the forbidden areas.\n"]
+  } else {
+    ["No layout: the search ended before it found a closed circuit.\n"]
+  }
+
+  if has_layouts { sections.push(comparison(plan)) }
+  if plan.out_of_reach is some(design) { sections.push(near_miss(design)) }
+  if not plan.is_complete {
+    sections.push(
+      "With so many routes, only the layouts with the fewest bends were compared.\n"
+        + "To look further, list fewer routes or raise --effort.\n"
+    )
+  }
+
+  sections.join("\n")
+}
