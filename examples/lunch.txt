@@ -11,6 +11,34 @@ Lay each turn through these points, in meters east and north:
   (18, 0) -> (18, 9) -> (14, 9) -> (14, 12) -> (0, 12) ->
   (0, 0)
 
+Map of the 18 by 12 m room, with (0, 0) at the bottom left:
+  +-------------------------------------------------------+...#############
+  |                                                       |   #############
+  |                                                       |   #############
+  |                                                       |   #############
+  |                                           o    o      |   #############
+  |       o   o   o   o   o   o                           |               .
+  |                                           o    o      +---------------+
+  |                                                                       |
+  |       o   o   o   o   o   o               o    o                      |
+  |                                                               o       |
+  |                                                                       |
+  |                                                                       |
+  |                                                                       |
+  |                                                                       |
+  |                                                                       |
+  |       o   o   o   o   o   o               o   o   o   o   o   o       |
+  |                                                                       |
+  |                                                                       |
+  |       o   o   o   o   o   o               o   o   o   o   o   o       |
+  |                                                                       |
+  |                                                                       |
+  |       +---------------+                                               |
+  |       |   #########   |                                               |
+  |       |   ######### W |                                               |
+  +-------+...#########...+-----------------------------------------------+
+  W weak   o good   S too strong   -|+ wire   # forbidden   . wall
+
 Seats that aren't good, against the standard 400 mA/m:
   Greeter  (5.5, 0.6)  -10.3 dB  weak
 

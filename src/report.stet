@@ -2,6 +2,7 @@
 import unicode
 import ./coverage { verdict }
 import ./design { Design, Reading }
+import ./floor_map
 import ./geometry { Point, meters }
 import ./hall { Hall }
 import ./impedance { test_hertz }
@@ -107,7 +108,11 @@ fn near_miss(design: Design) -> Text {
 
 fn design_sections(hall: Hall, design: Design, lists_all_seats: Bool) -> List<Text> {
   readings = design.readings(hall)
-  var sections: List<Text> = [headline(hall, design), directions(design)]
+  var sections: List<Text> = [
+    headline(hall, design),
+    directions(design),
+    floor_map.draw(hall, design.layout.circuit, readings),
+  ]
   if lists_all_seats {
     sections.push(seat_list("All seats", readings))
   } else if design.coverage.good < readings.size {

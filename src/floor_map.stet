@@ -1,0 +1,80 @@
+// Draws the hall from above, in text, with north at the top.
+import ./circuit { Circuit }
+import ./coverage { verdict }
+import ./design { Reading }
+import ./geometry { Area, Point, meters }
+import ./hall { Hall }
+
+// The room's longer side spans this many columns. A row is as tall as two columns are wide.
+const columns_across = 72
+
+// Cells are in rows from south to north.
+data Grid { cell_width: Int, columns: Size, rows: Size } where cell_width >= 1
+
+fn Grid.new(room: Area) -> Grid {
+  cell_width = max(room.high.x, room.high.y).ceil_div(columns_across)
+  Grid {
+    cell_width,
+    columns: nearest(room.high.x, cell_width) + 1,
+    rows: nearest(room.high.y, 2 * cell_width) + 1,
+  }
+}
+
+fn nearest(millimeters: Int, cell_size: Int) -> Int { (millimeters + cell_size / 2) / cell_size }
+
+fn Grid.column(self, point: Point) -> Int { nearest(point.x, @cell_width) }
+
+fn Grid.row(self, point: Point) -> Int { nearest(point.y, 2 * @cell_width) }
+
+fn Grid.cell(self, point: Point) -> Int { @row(point) * @columns + @column(point) }
+
+fn Grid.fill(self, edit cells: [u8], area: Area, mark: u8) {
+  for row in @row(area.low)..=@row(area.high) {
+    for column in @column(area.low)..=@column(area.high) { cells[row * @columns + column] = mark }
+  }
+}
+
+fn Grid.draw_floor(self, hall: Hall, circuit: Circuit) -> List<u8> {
+  var cells = List.filled(@rows * @columns, u8('.'))
+  for row in 1..@rows - 1 {
+    for column in 1..@columns - 1 { cells[row * @columns + column] = ' ' }
+  }
+
+  for area in hall.forbidden { @fill(edit cells, area, '#') }
+  for segment in circuit.segments() {
+    @fill(edit cells, segment.bounds(), if segment.runs_east_west() { '-' } else { '|' })
+  }
+
+  for corner in circuit.corners { cells[@cell(corner)] = '+' }
+  cells
+}
+
+// Where seats share a cell, it shows the worst of them.
+fn Grid.draw_seats(self, edit cells: [u8], readings: [Reading]) {
+  claim every reading in readings {
+    if reading.level < -30 { cells[@cell(reading.seat.ear.over)] == 'W' }
+  }
+
+  for reading in readings {
+    edit cell = cells[@cell(reading.seat.ear.over)]
+    match verdict(reading.level) {
+      :weak => cell = 'W'
+      :too_strong => if cell != 'W' { cell = 'S' }
+      :good => if cell != 'W' and cell != 'S' { cell = 'o' }
+    }
+  }
+}
+
+pub fn draw(hall: Hall, circuit: Circuit, readings: [Reading]) -> Text {
+  grid = Grid(hall.room)
+  var cells = grid.draw_floor(hall, circuit)
+  grid.draw_seats(edit cells, readings)
+
+  var text = "Map of the {meters(hall.room.high.x)} by {meters(hall.room.high.y)} m room, "
+    + "with (0, 0) at the bottom left:\n"
+  for row in reverse 0..grid.rows {
+    text += "  {cells[row * grid.columns..(row + 1) * grid.columns].utf8_lossy()}\n"
+  }
+
+  text + "  W weak   o good   S too strong   -|+ wire   # forbidden   . wall\n"
+}
