@@ -139,7 +139,7 @@ fn figure_eight_through(ring: [NodeId], from: Size, to: Size, crossing: [NodeId]
 
 // A ring's first node, in the network's order, is a south-west corner. Leaving that node eastward
 // and passing no earlier one finds each ring once, and counterclockwise.
-fn Round.add_all(edit self, max_bends: Int) {
+fn Round.add_all(edit self, shape: Shape, max_bends: Int) {
   for start in 0..@network.nodes.size {
     corner = @network.nodes[start]
     if corner.neighbor(:north) is none { continue }
@@ -147,22 +147,39 @@ fn Round.add_all(edit self, max_bends: Int) {
     bends = if corner.is_junction() { max_bends - 1 } else { max_bends }
     for trail in @trails(start, :east, bends, id => id <= start, id => id == start) {
       ring = trail.nodes[..trail.nodes.size - 1]
-      @add(:perimeter, ring)
-      @add_figure_eights(ring, trail.bends_left)
+      match shape {
+        :perimeter => @add(shape, ring)
+        :figure_eight => @add_figure_eights(ring, trail.bends_left)
+      }
     }
   }
 }
 
 // Returns the layouts of the last round that took no more than `max_steps`.
-pub fn find_layouts(network: Network, max_steps: Size) -> Found {
+fn find_shape(network: Network, shape: Shape, max_steps: Size) -> Found {
   var layouts = List<Layout>(), max_bends = 0
   loop {
     is_on_trail = List.filled(network.nodes.size, false)
     var round = Round { network, steps_left: max_steps, is_on_trail }
-    round.add_all(max_bends) catch OutOfSteps(_) { return Found { layouts, is_complete: false } }
+    round.add_all(shape, max_bends) catch OutOfSteps(_) {
+      return Found { layouts, is_complete: false }
+    }
 
     layouts = take round.layouts
     if not round.reached_bend_limit { return Found { layouts, is_complete: true } }
     max_bends += 1
   }
+}
+
+// Each shape has its own steps, or the far more numerous figure-eights would crowd out the
+// perimeters.
+pub fn find_layouts(network: Network, max_steps: Size) -> Found {
+  var all = Found { layouts: [], is_complete: true }
+  for shape in Shape.all {
+    found = find_shape(network, shape, max_steps)
+    all.is_complete = all.is_complete and found.is_complete
+    all.layouts.append(take found.layouts)
+  }
+
+  all
 }

@@ -57,6 +57,12 @@ test "a route across the room allows one figure-eight" {
   ]
 }
 
+test "too many figure-eights don't stop the perimeters from being compared" {
+  found = find_layouts(Network(grid(3, 3), []), 30_000)
+  expect not found.is_complete
+  expect found.layouts.count(layout => layout.shape == :perimeter) == 213
+}
+
 // The model below works on a grid of three by three cells, and thinks of a layout as the cells that
 // it encloses. A region has a bit for each cell.
 
