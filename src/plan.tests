@@ -19,11 +19,12 @@ test "a figure-eight wins when its crossing is in an aisle" {
 test "the perimeter wins when someone sits over the crossing" {
   var hall = two_sided_hall()
   hall.seats.push(seat(10_000, 5000))
-  expect chosen_for(hall).layout.circuit == rectangle(20_000, 10_000)
+  expect chosen_for(hall).layout.circuit.corners == rectangle(20_000, 10_000).corners
 }
 
 test "of equally even layouts, the one with less wire wins" {
-  expect chosen_for(hall_with([seat(5000, 5000)])).layout.circuit == rectangle(10_000, 10_000)
+  expect chosen_for(hall_with([seat(5000, 5000)])).layout.circuit.corners
+    == rectangle(10_000, 10_000).corners
 }
 
 test "a more even layout that needs too much voltage is rejected, and reported" {

@@ -12,7 +12,8 @@ pub table Shape | title: Str {
   figure_eight  | "figure-eight"
 }
 
-pub data Layout { shape: Shape, circuit: Circuit }
+// There may be millions of these, so the lists that they pass through share each circuit.
+pub data Layout { shape: Shape, circuit: Frozen<Circuit> }
 
 // If it isn't complete, the routes may allow layouts that bend at more junctions than these.
 pub data Found { layouts: List<Layout>, is_complete: Bool }
@@ -101,7 +102,7 @@ fn circuit_through(network: Network, ring: [NodeId]) -> Circuit {
 
 fn Round.add(edit self, shape: Shape, ring: [NodeId]) {
   @spend(ring.size)
-  @layouts.push(Layout { shape, circuit: circuit_through(@network, ring) })
+  @layouts.push(Layout { shape, circuit: Frozen.of(circuit_through(@network, ring)) })
 }
 
 // Adds a figure-eight for each trail across the inside of a counterclockwise ring.

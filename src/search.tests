@@ -39,7 +39,7 @@ test "a perimeter takes the detour around a doorway" {
 test "a search that runs out of steps says so, and keeps the simplest layouts" {
   found = find_layouts(Network(grid(8, 8), []), 20_000)
   expect not found.is_complete
-  expect found.layouts.any(layout => layout.circuit == rectangle(8000, 8000))
+  expect found.layouts.any(layout => layout.circuit.corners == rectangle(8000, 8000).corners)
 }
 
 test "a route across the room allows one figure-eight" {
