@@ -18,3 +18,22 @@
 4. Every seat is counted once, as weak, good or too strong, and no weak seat is hidden from us.
 5. No layout that was compared, and that our amplifier can drive, is more even than the one we get.
 6. The level given for a seat is what the printed wire, turns and current make there.
+
+## Other rules
+- A perimeter is any ring along the routes, and needn't follow the walls or enclose every seat.
+- A figure-eight is a ring with one crossing inside it. The wire runs along the crossing twice, in
+  the same direction. Two lobes that only meet at a point aren't tried.
+- The lead adds wire, resistance and inductance. It isn't routed, drawn or checked against the
+  forbidden areas, since the file doesn't say where the amplifier stands.
+- The current puts 400 mA/m midway between the weakest and the strongest good seat. If two currents
+  serve equally many seats, the smaller is used. It's never turned down to suit the amplifier.
+- Levels are rounded to 0.1 dB before they're judged, so -3.0 dB and +3.0 dB are good. One below
+  -60 dB prints as "no signal". A layout with no field at any seat counts as rejected.
+- If a rejected layout is more even than the chosen one, the report says what it would need.
+- Seats that aren't good are listed weakest first. A map cell with several seats shows weak before
+  too strong, and too strong before good.
+- A block's seats are numbered from #1, west to east and then south to north.
+- A file is refused if it has an unknown field, no seats, anything outside the room, or two seats at
+  the same place and height. A seat may be in a forbidden area.
+- Lengths go up to 1,000 m, and an ear is at least 0.1 m up. Ratings are 0.001 to 1,000, and `mm2`
+  is 0.01 to 100. `rows`, `columns` and `max_turns` go up to 1,000.

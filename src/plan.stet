@@ -1,6 +1,6 @@
 // Compares a hall's layouts, and settles on one.
 import parallel
-import ./design { Design, assess, choose, is_as_even, is_within }
+import ./design { Design, assess, choose }
 import ./geometry { Point, is_on }
 import ./hall { Hall }
 import ./network { Network }
