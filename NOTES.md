@@ -29,6 +29,8 @@
   serve equally many seats, the smaller is used. It's never turned down to suit the amplifier.
 - Levels are rounded to 0.1 dB before they're judged, so -3.0 dB and +3.0 dB are good. One below
   -60 dB prints as "no signal". A layout with no field at any seat counts as rejected.
+- A current or a voltage is printed with two places, or more if that would put it over a rating or
+  over half a percent out. A current is never rounded up to one that needs too much voltage.
 - If a rejected layout is more even than the chosen one, the report says what it would need.
 - Seats that aren't good are listed weakest first. A map cell with several seats shows weak before
   too strong, and too strong before good.

@@ -50,6 +50,14 @@ test "an amplifier that's too small gets no layout, and is told what one needs" 
   })
 }
 
+test "no current in the report is rounded to more than the amplifier has" with scenarios {
+  with_tool(() => {
+    printed = run_changed(`"amps": 5`, `"amps": 2.366`).stdout
+    expect printed.contains("Current  2.366 A (the amplifier has 2.366 A)")
+    expect not printed.contains("2.37 A")
+  })
+}
+
 test "forbidden areas that cut every circuit leave no layout" with scenarios {
   with_tool(() => {
     expect run_changed(`"from": [3, 0], "to": [5, 1]`, `"from": [0, 1], "to": [18, 11]`)

@@ -1,7 +1,9 @@
 // Puts a plan into words.
 import unicode
+import ./amplifier { Amplifier }
 import ./coverage { verdict }
 import ./design { Design, Reading }
+import ./figures { amps_text, volts_text }
 import ./floor_map
 import ./geometry { Point, meters }
 import ./hall { Hall }
@@ -36,7 +38,7 @@ fn columns(rows: [List<Text>]) -> Text {
 }
 
 fn headline(hall: Hall, design: Design) -> Text {
-  (drive, coverage) = (design.drive, design.coverage)
+  (drive, coverage, amplifier) = (design.drive, design.coverage, hall.amplifier)
   var wire = "{length_text(design.wire_length)} of {hall.wire.cross_section} mm2 copper"
   if hall.wire.lead > 0 {
     wire += ", including both wires of the {meters(hall.wire.lead)} m lead"
@@ -44,8 +46,8 @@ fn headline(hall: Hall, design: Design) -> Text {
 
   "Most even layout: {design.layout.shape.title}\n" + columns([
     ["Turns", "{drive.turns}"],
-    ["Current", "{drive.amps.to_fixed(2)} A (the amplifier has {hall.amplifier.amps} A)"],
-    ["Voltage", "{drive.volts.to_fixed(2)} V at {test_hertz} Hz (it has {hall.amplifier.volts} V)"],
+    ["Current", "{amps_text(drive, amplifier)} A (the amplifier has {amplifier.amps} A)"],
+    ["Voltage", "{volts_text(drive, amplifier)} V at {test_hertz} Hz (it has {amplifier.volts} V)"],
     ["Wire", wire],
     ["Seats", "{coverage.weak} weak, {coverage.good} good, {coverage.too_strong} too strong"],
     ["Spread", "{spread_text(coverage.spread)} from the weakest seat to the strongest"],
@@ -77,24 +79,24 @@ fn troubled(readings: [Reading]) -> List<Reading> {
   readings.filter(reading => verdict(reading.level) != :good).sorted_by(reading => reading.level)
 }
 
-fn summary_row(summary: Summary) -> List<Text> {
+fn summary_row(summary: Summary, amplifier: Amplifier) -> List<Text> {
   counts: List<Text> = [summary.shape.title, "{summary.compared}", "{summary.rejected}"]
   best = summary.best else return counts
   counts + [
     "{best.coverage.good}",
     spread_text(best.coverage.spread),
     "{best.drive.turns}",
-    "{best.drive.amps.to_fixed(2)} A",
-    "{best.drive.volts.to_fixed(2)} V",
+    "{amps_text(best.drive, amplifier)} A",
+    "{volts_text(best.drive, amplifier)} V",
     length_text(best.wire_length),
   ]
 }
 
-fn comparison(plan: Plan) -> Text {
+fn comparison(plan: Plan, amplifier: Amplifier) -> Text {
   var rows: List<List<Text>> = [
     ["Shape", "Compared", "Rejected", "Good", "Spread", "Turns", "Current", "Voltage", "Wire"],
   ]
-  for summary in plan.summaries { rows.push(summary_row(summary)) }
+  for summary in plan.summaries { rows.push(summary_row(summary, amplifier)) }
   "The best of each shape that the amplifier can drive:\n" + columns(rows)
 }
 
@@ -134,7 +136,7 @@ pub fn write(hall: Hall, plan: Plan, lists_all_seats: Bool) -> Text {
     ["No layout: the search ended before it found a closed circuit.\n"]
   }
 
-  if has_layouts { sections.push(comparison(plan)) }
+  if has_layouts { sections.push(comparison(plan, hall.amplifier)) }
   if plan.out_of_reach is some(design) { sections.push(near_miss(design)) }
   if not plan.is_complete {
     sections.push(

@@ -1,0 +1,47 @@
+// The current and the voltage as they're printed. An installer goes by these digits, so the claims
+// are about the number that they read back as.
+import ./amplifier { Amplifier, Drive }
+
+const usual_places = 2
+
+// With this many, any current or voltage reads back exactly.
+const most_places = 40
+
+// In a current, half a percent moves a seat's level by less than 0.05 dB.
+pub spec fn is_close(shown: F64, exact: F64) -> Bool { (shown - exact).abs() <= 0.005 * exact }
+
+// Returns the value with as few places as keep it close, and between the limits.
+fn figure_between(value: F64, low: F64, high: F64) -> Text {
+  claim result.to_float() is some(shown) and low <= shown <= high and is_close(shown, value)
+
+  for places in usual_places..=most_places {
+    text = value.to_fixed(places)
+    shown = text.to_float() else panic("the value is finite")
+    if low <= shown <= high and (shown - value).abs() <= 0.005 * value { return text }
+  }
+
+  panic("the value itself is between the limits")
+}
+
+// The current to set. Rounding it up raises the voltage too, so both ratings limit it.
+pub fn amps_text(drive: Drive, amplifier: Amplifier) -> Text {
+  require amplifier.can_supply(drive)
+
+  claim result.to_float() is some(amps)
+    and is_close(amps, drive.amps)
+    and amps <= amplifier.amps
+    and amps <= drive.amps * (amplifier.volts / drive.volts)
+
+  at_full_voltage = drive.amps * (amplifier.volts / drive.volts)
+  figure_between(drive.amps, 0.0, min(amplifier.amps, at_full_voltage))
+}
+
+pub fn volts_text(drive: Drive, amplifier: Amplifier) -> Text {
+  require amplifier.can_supply(drive)
+
+  claim result.to_float() is some(volts)
+    and is_close(volts, drive.volts)
+    and volts <= amplifier.volts
+
+  figure_between(drive.volts, 0.0, amplifier.volts)
+}

@@ -1,0 +1,29 @@
+import ./amplifier { Rating }
+
+fn printed(amps: F64, volts: F64, amplifier: Amplifier) -> Text {
+  drive = Drive { turns: 1, amps, volts }
+  "{amps_text(drive, amplifier)} A, {volts_text(drive, amplifier)} V"
+}
+
+const ample = Amplifier { amps: 1000.0, volts: 1000.0 }
+
+test "a figure usually has two places" { expect printed(2.3657, 11.6, ample) == "2.37 A, 11.60 V" }
+
+test "a small figure gets the places that it needs" {
+  expect printed(0.003_96, 0.0446, ample) == "0.00396 A, 0.0446 V"
+}
+
+test "a figure is never rounded to more than its rating" {
+  expect printed(2.3657, 11.6, Amplifier { ..ample, amps: 2.366 }) == "2.366 A, 11.60 V"
+  expect printed(2.0, 6.8093, Amplifier { ..ample, volts: 6.8095 }) == "2.00 A, 6.809 V"
+}
+
+test "a current is never rounded to one that needs too much voltage" {
+  expect printed(2.3652, 12.0, Amplifier { ..ample, volts: 12.0 }) == "2.365 A, 12.00 V"
+}
+
+test "a drive that uses all of both ratings can be printed" (amps: Rating, volts: Rating) {
+  (drive, amplifier) = (Drive { turns: 1, amps, volts }, Amplifier { amps, volts })
+  expect amps_text(drive, amplifier).to_float() is some(shown) and 0.99 * amps < shown <= amps
+  expect volts_text(drive, amplifier).to_float() is some(shown) and 0.99 * volts < shown <= volts
+}
