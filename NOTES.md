@@ -31,7 +31,8 @@
   -60 dB prints as "no signal". A layout with no field at any seat counts as rejected.
 - A current or a voltage is printed with two places, or more if that would put it over a rating or
   over half a percent out. A current is never rounded up to one that needs too much voltage.
-- If a rejected layout is more even than the chosen one, the report says what it would need.
+- If a rejected layout is more even than the chosen one, the report says what it would need,
+  rounded up.
 - Seats that aren't good are listed weakest first. A map cell with several seats shows weak before
   too strong, and too strong before good.
 - A block's seats are numbered from #1, west to east and then south to north.

@@ -5,7 +5,7 @@ const standard_field = 0.4  // A/m
 const tolerance = 30
 
 // A field this small is only the rounding error of one that cancels out.
-const silence = -2000
+pub const silence = -2000
 
 // A field's strength, where 0 is the standard field.
 pub type Level = Int where -10_000 <= it <= 10_000
@@ -38,11 +38,15 @@ pub fn verdict(level: Int) -> Verdict {
 // weakest and the strongest of them. Of several such groups of seats, it serves the one that needs
 // the least current. Returns none if no seat has any field.
 fn best_gain(levels: [Level]) -> Int? {
+  claim (result is none) == every level in levels { level <= silence }
+
   var rising = levels.filter(level => level > silence)
   rising.sort_by_int(level => level)
 
   var gain: Int? = none, most = 0, low = 0
   for high, level in rising {
+    invariant (gain is none) == (high == 0) and low <= high and most <= high
+
     while level - rising[low] > 2 * tolerance { low += 1 }
     if high - low + 1 >= most {
       most = high - low + 1
@@ -53,15 +57,25 @@ fn best_gain(levels: [Level]) -> Int? {
   gain
 }
 
+// Each seat is counted once, and under the right heading.
+pub spec fn is_count_of(coverage: Coverage, levels: [Level]) -> Bool {
+  coverage.weak + coverage.good + coverage.too_strong == levels.size
+    and coverage.weak == levels.count(level => level + coverage.gain < -30)
+    and coverage.good == levels.count(level => -30 <= level + coverage.gain <= 30)
+    and coverage.too_strong == levels.count(level => level + coverage.gain > 30)
+}
+
+pub spec fn is_spread_of(spread: Int, levels: [Level]) -> Bool {
+  levels.max() is some(strongest)
+    and levels.min() is some(weakest)
+    and spread == strongest - weakest
+}
+
 // `levels` has each seat's level for one ampere in one turn. Returns none if no current would help.
 pub fn cover(levels: [Level]) -> Coverage? {
-  // Each seat is counted once, and under the right heading.
-  claim if result is some(coverage) {
-    coverage.weak + coverage.good + coverage.too_strong == levels.size
-      and coverage.weak == levels.count(level => level + coverage.gain < -30)
-      and coverage.good == levels.count(level => -30 <= level + coverage.gain <= 30)
-      and coverage.too_strong == levels.count(level => level + coverage.gain > 30)
-  }
+  claim if result is some(coverage) { is_count_of(coverage, levels) }
+  claim if result is some(coverage) { is_spread_of(coverage.spread, levels) }
+  claim (result is none) == every level in levels { level <= silence }
 
   gain = try best_gain(levels)
   var weak = 0, good = 0, too_strong = 0

@@ -1,9 +1,10 @@
 // What a layout would do in the hall, and which of several is best.
-import ./amplifier { Amplifier, Drive }
+import ./amplifier { Amplifier, Drive, drive_with }
 import ./circuit { Circuit }
-import ./coverage { Coverage, Level, cover, level_of }
+import ./coverage { Coverage, Level, cover, is_count_of, is_spread_of, level_of, silence }
 import ./field { vertical_field }
 import ./hall { Hall, Seat }
+import ./impedance { Turns }
 import ./search { Layout }
 
 // A layout with its current and turns. The amplifier may or may not be able to drive it.
@@ -12,9 +13,27 @@ pub data Design { layout: Layout, coverage: Coverage, drive: Drive, wire_length:
 // Each seat's level for one ampere in one turn.
 pub fn seat_levels(hall: Hall, circuit: Circuit) -> List<Level> {
   claim result.size == hall.seats.size
+  claim every at, seat in hall.seats {
+    result[at] == level_of(vertical_field(circuit.segments(), seat.ear))
+  }
 
   segments = circuit.segments()
   hall.seats.map(seat => level_of(vertical_field(segments, seat.ear)))
+}
+
+// What the design's own circuit and gain would ask of the amplifier, with this many turns.
+pub spec fn Design.drive_at(self, hall: Hall, turns: Turns) -> Drive {
+  drive_with(hall.wire, hall.wire.load(@layout.circuit.segments()), @coverage.ampere_turns(), turns)
+}
+
+// Whether all of its figures follow from its own circuit, gain and turns.
+pub spec fn Design.is_consistent(self, hall: Hall) -> Bool {
+  levels = seat_levels(hall, @layout.circuit)
+  is_count_of(@coverage, levels)
+    and is_spread_of(@coverage.spread, levels)
+    and @drive.turns <= hall.wire.max_turns
+    and identical(@drive, @drive_at(hall, @drive.turns))
+    and @wire_length == @drive.turns * @layout.circuit.length() + 2 * hall.wire.lead
 }
 
 // Returns none if the layout makes no field at any seat.
@@ -22,6 +41,18 @@ pub fn assess(hall: Hall, layout: Layout) -> Design? {
   claim if result is some(design) {
     design.coverage.weak + design.coverage.good + design.coverage.too_strong == hall.seats.size
       and 1 <= design.drive.turns <= hall.wire.max_turns
+  }
+
+  claim if result is some(design) { design.layout == layout and design.is_consistent(hall) }
+  claim (result is none) == every level in seat_levels(hall, layout.circuit) { level <= silence }
+
+  // It has the fewest turns that the amplifier can drive, if there are any.
+  claim if result is some(design) {
+    every turns in 1..=hall.wire.max_turns {
+      if is_within(design.drive_at(hall, turns), hall.amplifier) {
+        is_within(design.drive, hall.amplifier) and design.drive.turns <= turns
+      }
+    }
   }
 
   coverage = try cover(seat_levels(hall, layout.circuit))
@@ -65,6 +96,17 @@ pub data Reading { seat: Seat, level: Int }
 pub fn Design.readings(self, hall: Hall) -> List<Reading> {
   claim result.size == hall.seats.size
   claim every at in 0..result.size { result[at].seat == hall.seats[at] }
+  claim every reading in result {
+    reading.level
+      == level_of(vertical_field(@layout.circuit.segments(), reading.seat.ear)) + @coverage.gain
+  }
+
+  // These are the levels that were counted.
+  claim if @is_consistent(hall) {
+    @coverage.weak == result.count(reading => reading.level < -30)
+      and @coverage.good == result.count(reading => -30 <= reading.level <= 30)
+      and @coverage.too_strong == result.count(reading => reading.level > 30)
+  }
 
   levels = seat_levels(hall, @layout.circuit)
   List.filled_by(levels.size, at => Reading {

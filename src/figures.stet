@@ -15,9 +15,12 @@ fn figure_between(value: F64, low: F64, high: F64) -> Text {
   claim result.to_float() is some(shown) and low <= shown <= high and is_close(shown, value)
 
   for places in usual_places..=most_places {
-    text = value.to_fixed(places)
-    shown = text.to_float() else panic("the value is finite")
-    if low <= shown <= high and (shown - value).abs() <= 0.005 * value { return text }
+    // These give the nearest figure, and then the one above it.
+    for candidate in [value, value + 10.0.powi(-places)] {
+      text = candidate.to_fixed(places)
+      shown = text.to_float() else panic("the value is finite")
+      if low <= shown <= high and (shown - value).abs() <= 0.005 * value { return text }
+    }
   }
 
   panic("the value itself is between the limits")
@@ -44,4 +47,11 @@ pub fn volts_text(drive: Drive, amplifier: Amplifier) -> Text {
     and volts <= amplifier.volts
 
   figure_between(drive.volts, 0.0, amplifier.volts)
+}
+
+// A rating to shop for. It's rounded up, so that an amplifier with just this much will do.
+pub fn need_text(need: F64) -> Text {
+  claim result.to_float() is some(rating) and is_close(rating, need) and rating >= need
+
+  figure_between(need, need, F64.infinity())
 }

@@ -27,3 +27,11 @@ test "a drive that uses all of both ratings can be printed" (amps: Rating, volts
   expect amps_text(drive, amplifier).to_float() is some(shown) and 0.99 * amps < shown <= amps
   expect volts_text(drive, amplifier).to_float() is some(shown) and 0.99 * volts < shown <= volts
 }
+
+test need_text {
+  4.7312   => "4.74"
+  6.8093   => "6.81"
+  4.5      => "4.50"
+  0.019_71 => "0.0198"
+  1e15     => "1000000000000000.00"
+}

@@ -44,9 +44,18 @@ test "an amplifier that's too small gets no layout, and is told what one needs" 
         figure-eight  18        18
 
       A larger amplifier could drive a perimeter with 43 good seats
-      and a spread of 12.2 dB. With 1 turn, it needs 4.73 A and 6.81 V.
+      and a spread of 12.2 dB. With 1 turn, it needs 4.74 A and 6.81 V.
 
       """
+  })
+}
+
+test "an amplifier with what the report says is needed can drive that layout" with scenarios {
+  with_tool(() => {
+    too_small = run_changed(`"amps": 5, "volts": 14`, `"amps": 4.73, "volts": 6.81`).stdout
+    expect too_small.contains("it needs 4.74 A and 6.81 V")
+    printed = run_changed(`"amps": 5, "volts": 14`, `"amps": 4.74, "volts": 6.81`).stdout
+    expect printed.contains("Spread   12.2 dB") and not printed.contains("A larger amplifier")
   })
 }
 

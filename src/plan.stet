@@ -38,6 +38,8 @@ pub fn lay_out(hall: Hall, max_steps: Size) -> Plan {
     chosen.coverage.weak + chosen.coverage.good + chosen.coverage.too_strong == hall.seats.size
   }
 
+  claim if result.chosen is some(chosen) { chosen.is_consistent(hall) }
+
   // This one rests on the check below, and not on a proof of the search.
   claim if result.chosen is some(chosen) {
     every segment in chosen.layout.circuit.segments() {

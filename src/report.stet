@@ -3,7 +3,7 @@ import unicode
 import ./amplifier { Amplifier }
 import ./coverage { verdict }
 import ./design { Design, Reading }
-import ./figures { amps_text, volts_text }
+import ./figures { amps_text, need_text, volts_text }
 import ./floor_map
 import ./geometry { Point, meters }
 import ./hall { Hall }
@@ -105,7 +105,7 @@ fn near_miss(design: Design) -> Text {
   "A larger amplifier could drive a {design.layout.shape.title} with "
     + "{coverage.good.with_noun("good seat", "good seats")}\n"
     + "and a spread of {spread_text(coverage.spread)}. With {drive.turns.with_noun("turn", "turns")}, "
-    + "it needs {drive.amps.to_fixed(2)} A and {drive.volts.to_fixed(2)} V.\n"
+    + "it needs {need_text(drive.amps)} A and {need_text(drive.volts)} V.\n"
 }
 
 fn design_sections(hall: Hall, design: Design, lists_all_seats: Bool) -> List<Text> {
