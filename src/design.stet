@@ -28,6 +28,8 @@ pub spec fn Design.drive_at(self, hall: Hall, turns: Turns) -> Drive {
 
 // Whether all of its figures follow from its own circuit, gain and turns.
 pub spec fn Design.is_consistent(self, hall: Hall) -> Bool {
+  opaque
+
   levels = seat_levels(hall, @layout.circuit)
   is_count_of(@coverage, levels)
     and is_spread_of(@coverage.spread, levels)

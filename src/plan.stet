@@ -1,6 +1,6 @@
 // Compares a hall's layouts, and settles on one.
 import parallel
-import ./design { Design, assess, choose }
+import ./design { Design, assess, choose, is_as_even, is_within }
 import ./geometry { Point, is_on }
 import ./hall { Hall }
 import ./network { Network }
@@ -16,7 +16,23 @@ pub data Plan {
   is_complete: Bool,  // whether every layout that the routes allow was compared
 }
 
+fn assess_all(hall: Hall, layouts: [Layout]) -> List<Design> {
+  claim every design in result { layouts.has(design.layout) and design.is_consistent(hall) }
+  claim every layout in layouts {
+    if assess(hall, layout) is some(design) {
+      any kept in result { identical(kept, design) }
+    }
+  }
+
+  parallel.map(layouts, layout => assess(hall, layout)).filter_map(design => design)
+}
+
 fn summarize(hall: Hall, shape: Shape, layouts: [Layout], designs: [Design]) -> Summary {
+  claim result.shape == shape and result.compared == layouts.count(layout => layout.shape == shape)
+  claim if result.best is some(best) {
+    is_within(best.drive, hall.amplifier) and any design in designs { identical(design, best) }
+  }
+
   compared = layouts.count(layout => layout.shape == shape)
   of_shape = designs.filter(design => design.layout.shape == shape)
   accepted = of_shape.count(design => hall.amplifier.can_supply(design.drive))
@@ -24,9 +40,18 @@ fn summarize(hall: Hall, shape: Shape, layouts: [Layout], designs: [Design]) -> 
 }
 
 fn out_of_reach(designs: [Design], chosen: Design?) -> Design? {
+  claim if result is some(missed) {
+    (any design in designs { identical(design, missed) })
+      and not (chosen is some(ours) and is_as_even(ours.coverage, missed.coverage))
+  }
+
   most_even = try designs.min_by(design => design.rank())
   if chosen is some(design) and design.unevenness() <= most_even.unevenness() { return none }
   most_even
+}
+
+spec fn compared_layouts(hall: Hall, max_steps: Size) -> [Layout] {
+  find_layouts(Network(hall.routes, hall.forbidden), max_steps).layouts
 }
 
 pub fn lay_out(hall: Hall, max_steps: Size) -> Plan {
@@ -40,6 +65,40 @@ pub fn lay_out(hall: Hall, max_steps: Size) -> Plan {
 
   claim if result.chosen is some(chosen) { chosen.is_consistent(hall) }
 
+  // If the amplifier can drive any layout that the search found, we get one that's at least as
+  // even.
+  claim every layout in compared_layouts(hall, max_steps) {
+    if assess(hall, layout) is some(design) and is_within(design.drive, hall.amplifier) {
+      result.chosen is some(chosen) and is_as_even(chosen.coverage, design.coverage)
+    }
+  }
+
+  claim if result.chosen is some(chosen) { compared_layouts(hall, max_steps).has(chosen.layout) }
+
+  // Those are the layouts that the report counts as compared.
+  claim every shape in Shape.all {
+    any summary in result.summaries { summary.shape == shape }
+  }
+
+  claim every summary in result.summaries {
+    summary.compared
+      == compared_layouts(hall, max_steps).count(layout => layout.shape == summary.shape)
+  }
+
+  // The report shows each shape's best too, and someone might lay that instead.
+  claim every summary in result.summaries {
+    if summary.best is some(best) {
+      is_within(best.drive, hall.amplifier) and best.is_consistent(hall)
+    }
+  }
+
+  // We're only sent for a larger amplifier if ours won't do, and the result would be more even.
+  claim if result.out_of_reach is some(missed) {
+    missed.is_consistent(hall)
+      and not is_within(missed.drive, hall.amplifier)
+      and not (result.chosen is some(chosen) and is_as_even(chosen.coverage, missed.coverage))
+  }
+
   // This one rests on the check below, and not on a proof of the search.
   claim if result.chosen is some(chosen) {
     every segment in chosen.layout.circuit.segments() {
@@ -50,7 +109,7 @@ pub fn lay_out(hall: Hall, max_steps: Size) -> Plan {
   }
 
   found = find_layouts(Network(hall.routes, hall.forbidden), max_steps)
-  designs = parallel.map(found.layouts, layout => assess(hall, layout)).filter_map(design => design)
+  designs = assess_all(hall, found.layouts)
   chosen = choose(designs, hall.amplifier)
   if chosen is some(design)
       and not design.layout.circuit.segments().all(segment => segment.avoids(hall.forbidden)) {
