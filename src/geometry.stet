@@ -64,3 +64,50 @@ pub fn Segment.avoids(self, areas: [Area]) -> Bool {
 
   areas.all(area => @first_point_in(area) is none)
 }
+
+// Whether each millimeter of the segment lies along a route. It isn't enough for each whole point
+// to be on one, since two routes may stop a millimeter apart.
+pub spec fn is_along(segment: Segment, routes: [Segment]) -> Bool {
+  every step: Segment {
+    if step.length() == 1 and is_part_of(step, segment) {
+      any route in routes { is_part_of(step, route) }
+    }
+  }
+}
+
+pub spec fn is_part_of(part: Segment, whole: Segment) -> Bool {
+  is_on(part.from, whole) and is_on(part.to, whole)
+}
+
+// It may pass from one route to another, where they touch or overlap.
+pub fn Segment.follows(self, routes: [Segment]) -> Bool {
+  claim result == is_along(self, routes)
+
+  Area { low, high } = @bounds()
+  var reached = low
+  while reached != high {
+    invariant @bounds().has(reached)
+    invariant every step: Segment {
+      if step.length() == 1
+          and Area { low, high: reached }.has(step.from)
+          and Area { low, high: reached }.has(step.to) {
+        any route in routes { is_part_of(step, route) }
+      }
+    }
+
+    next = if @runs_east_west() {
+      Point { ..reached, x: reached.x + 1 }
+    } else {
+      Point { ..reached, y: reached.y + 1 }
+    }
+
+    spec step_ahead = Segment { from: reached, to: next }
+    prove step_ahead.length() == 1 and is_part_of(step_ahead, self)
+    onward = routes.first_where(route => route.bounds().has(reached) and route.bounds().has(next))
+      else return false
+    end = onward.bounds().high
+    reached = Point { x: min(end.x, high.x), y: min(end.y, high.y) }
+  }
+
+  true
+}

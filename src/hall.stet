@@ -1,5 +1,6 @@
 // All that's known of a hall before its loop is laid out.
 import ./amplifier { Amplifier }
+import ./circuit { Circuit }
 import ./field { Ear }
 import ./geometry { Area, Segment }
 import ./impedance { Wire }
@@ -13,4 +14,8 @@ pub data Hall {
   forbidden: List<Area>,
   amplifier: Amplifier,
   wire: Wire,
+}
+
+pub fn Hall.permits(self, circuit: Circuit) -> Bool {
+  circuit.segments().all(segment => segment.follows(@routes) and segment.avoids(@forbidden))
 }

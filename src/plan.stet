@@ -1,7 +1,7 @@
 // Compares a hall's layouts, and settles on one.
 import parallel
 import ./design { Design, assess, choose, is_as_even, is_within }
-import ./geometry { Point, is_on }
+import ./geometry { Point, is_along, is_on }
 import ./hall { Hall }
 import ./network { Network }
 import ./search { Layout, Shape, find_layouts }
@@ -99,7 +99,11 @@ pub fn lay_out(hall: Hall, max_steps: Size) -> Plan {
       and not (result.chosen is some(chosen) and is_as_even(chosen.coverage, missed.coverage))
   }
 
-  // This one rests on the check below, and not on a proof of the search.
+  // These two rest on the check below, and not on a proof of the search.
+  claim if result.chosen is some(chosen) {
+    every segment in chosen.layout.circuit.segments() { is_along(segment, hall.routes) }
+  }
+
   claim if result.chosen is some(chosen) {
     every segment in chosen.layout.circuit.segments() {
       every area in hall.forbidden {
@@ -111,9 +115,8 @@ pub fn lay_out(hall: Hall, max_steps: Size) -> Plan {
   found = find_layouts(Network(hall.routes, hall.forbidden), max_steps)
   designs = assess_all(hall, found.layouts)
   chosen = choose(designs, hall.amplifier)
-  if chosen is some(design)
-      and not design.layout.circuit.segments().all(segment => segment.avoids(hall.forbidden)) {
-    panic("the search only follows links that avoid the forbidden areas")
+  if chosen is some(design) and not hall.permits(design.layout.circuit) {
+    panic("the search keeps to the routes, and avoids the forbidden areas")
   }
 
   Plan {
