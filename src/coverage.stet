@@ -34,11 +34,21 @@ pub fn verdict(level: Int) -> Verdict {
   if level < -tolerance { :weak } else if level > tolerance { :too_strong } else { :good }
 }
 
+// How many seats have a field, with a level from `low` to `high`.
+spec fn seats_between(levels: [Level], low: Int, high: Int) -> Int {
+  levels.count(level => level > silence and low <= level <= high)
+}
+
 // Returns the gain that makes the most seats good, and puts the standard field midway between the
 // weakest and the strongest of them. Of several such groups of seats, it serves the one that needs
 // the least current. Returns none if no seat has any field.
 fn best_gain(levels: [Level]) -> Int? {
   claim (result is none) == every level in levels { level <= silence }
+  claim if result is some(best) {
+    every from: Int {
+      seats_between(levels, from, from + 60) <= seats_between(levels, -30 - best, 30 - best)
+    }
+  }
 
   var rising = levels.filter(level => level > silence)
   rising.sort_by_int(level => level)
@@ -46,11 +56,27 @@ fn best_gain(levels: [Level]) -> Int? {
   var gain: Int? = none, most = 0, low = 0
   for high, level in rising {
     invariant (gain is none) == (high == 0) and low <= high and most <= high
+    invariant low == 0 or rising[high - 1] - rising[low - 1] > 60
+    invariant every from: Int { seats_between(rising[..high], from, from + 60) <= most }
+    invariant if gain is some(best) { most <= seats_between(rising, -30 - best, 30 - best) }
 
-    while level - rising[low] > 2 * tolerance { low += 1 }
+    while level - rising[low] > 2 * tolerance {
+      invariant low <= high and (low == 0 or level - rising[low - 1] > 60)
+
+      low += 1
+    }
+
+    prove every from: Int {
+      seats_between(rising[..high + 1], from, from + 60) <= max(most, high - low + 1)
+    } by {
+      window_is_largest(rising[..high + 1], low, from)
+    }
+
     if high - low + 1 >= most {
       most = high - low + 1
       gain = -(rising[low] + level).floor_div(2)
+      spec middle = (rising[low] + level).floor_div(2)
+      proof window_is_counted(rising, low, high, middle - 30, middle + 30)
     }
   }
 
@@ -71,10 +97,16 @@ pub spec fn is_spread_of(spread: Int, levels: [Level]) -> Bool {
     and spread == strongest - weakest
 }
 
+// Whether no other current would make more seats good.
+pub spec fn has_best_gain(coverage: Coverage, levels: [Level]) -> Bool {
+  every from: Int { seats_between(levels, from, from + 60) <= coverage.good }
+}
+
 // `levels` has each seat's level for one ampere in one turn. Returns none if no current would help.
 pub fn cover(levels: [Level]) -> Coverage? {
   claim if result is some(coverage) { is_count_of(coverage, levels) }
   claim if result is some(coverage) { is_spread_of(coverage.spread, levels) }
+  claim if result is some(coverage) { has_best_gain(coverage, levels) }
   claim (result is none) == every level in levels { level <= silence }
 
   gain = try best_gain(levels)
@@ -93,3 +125,24 @@ pub fn cover(levels: [Level]) -> Coverage? {
 
 // The current times the number of turns.
 pub fn Coverage.ampere_turns(self) -> F64 { 10.0.pow(F64(@gain) / 200.0) }
+
+// A range that has both ends of a sorted run has all of it.
+proof fn window_is_counted(rising: [Level], first: Int, last: Int, low: Int, high: Int) {
+  require rising.is_sorted(), 0 <= first <= last < rising.size
+  require rising[first] > silence, low <= rising[first], rising[last] <= high
+  claim seats_between(rising, low, high) >= last - first + 1
+
+  prove seats_between(rising[first..last + 1], low, high) == last - first + 1
+}
+
+// A range of 6 dB either leaves out the last level, or leaves out those before `first`.
+proof fn window_is_largest(rising: [Level], first: Int, from: Int) {
+  require rising.is_sorted(), 0 <= first < rising.size
+  require first == 0 or rising[rising.size - 1] - rising[first - 1] > 60
+  claim seats_between(rising, from, from + 60)
+    <= max(seats_between(rising[..rising.size - 1], from, from + 60), rising.size - first)
+
+  prove if rising[rising.size - 1] <= from + 60 {
+    seats_between(rising[..first], from, from + 60) == 0
+  }
+}

@@ -1,7 +1,9 @@
 // What a layout would do in the hall, and which of several is best.
 import ./amplifier { Amplifier, Drive, drive_with }
 import ./circuit { Circuit }
-import ./coverage { Coverage, Level, cover, is_count_of, is_spread_of, level_of, silence }
+import ./coverage {
+  Coverage, Level, cover, has_best_gain, is_count_of, is_spread_of, level_of, silence,
+}
 import ./field { vertical_field }
 import ./hall { Hall, Seat }
 import ./impedance { Turns }
@@ -46,6 +48,10 @@ pub fn assess(hall: Hall, layout: Layout) -> Design? {
   }
 
   claim if result is some(design) { design.layout == layout and design.is_consistent(hall) }
+  claim if result is some(design) {
+    has_best_gain(design.coverage, seat_levels(hall, layout.circuit))
+  }
+
   claim (result is none) == every level in seat_levels(hall, layout.circuit) { level <= silence }
 
   // It has the fewest turns that the amplifier can drive, if there are any.
