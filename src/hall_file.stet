@@ -81,7 +81,22 @@ fn read_routes(room: Area, routes: [List<Pair>]) -> List<Segment> {
   segments
 }
 
+spec fn is_between(millimeters: Int, a: Meters, b: Meters) -> Bool {
+  a.units <= millimeters <= b.units or b.units <= millimeters <= a.units
+}
+
 fn read_forbidden(room: Area, entries: [AreaEntry]) -> List<Area> {
+  // No area is dropped or shrunk, whichever two corners it's given by.
+  claim if succeeds {
+    result.size == entries.size and every at, entry in entries {
+      every point: Point {
+        result[at].has(point)
+          == (is_between(point.x, entry.from.0, entry.to.0)
+            and is_between(point.y, entry.from.1, entry.to.1))
+      }
+    }
+  }
+
   var areas = List<Area>()
   for index, entry in entries {
     from = read_point(room, entry.from, "forbidden[{index}].from")
@@ -110,14 +125,30 @@ fn read_block(room: Area, entry: SeatsEntry, path: Str) -> List<Seat> {
 }
 
 fn read_seats(room: Area, entries: [SeatsEntry]) -> List<Seat> {
+  // The hall has as many seats as the file lists, and none of them twice.
+  claim if succeeds {
+    result.size == entries.sum(entry => entry.rows * entry.columns)
+  }
+
+  claim if succeeds {
+    every at, seat in result {
+      every earlier in 0..at { result[earlier].ear != seat.ear }
+    }
+  }
+
   if entries.is_empty() {
     fail Mistake { path: "seats", reason: "needs at least one seat" }
   }
 
   var seats = List<Seat>(), taken = Map<Ear, Size>()
   for index, entry in entries {
+    invariant seats.size == entries[..index].sum(done => done.rows * done.columns)
+    invariant every at, listed in seats { taken.get(listed.ear) == at }
+
     path = "seats[{index}]"
     for seat in take read_block(room, entry, path) {
+      invariant every at, listed in seats { taken.get(listed.ear) == at }
+
       // A seat that was listed twice would be counted twice.
       if taken.get(seat.ear) is some(other) {
         fail Mistake { path, reason: "{seat.name} is in the same place as {seats[other].name}" }

@@ -76,6 +76,8 @@ fn troubled(readings: [Reading]) -> List<Reading> {
     if reading.level.abs() > 30 { result.has(reading) }
   }
 
+  claim result.size == readings.count(reading => reading.level < -30 or reading.level > 30)
+
   readings.filter(reading => verdict(reading.level) != :good).sorted_by(reading => reading.level)
 }
 
@@ -109,6 +111,14 @@ fn near_miss(design: Design) -> Text {
 }
 
 fn design_sections(hall: Hall, design: Design, lists_all_seats: Bool) -> List<Text> {
+  // A weak seat always brings a list, and that list has every weak seat, at its own level.
+  claim if design.is_consistent(hall) and design.coverage.weak > 0 { seat_list called }
+  claim before seat_list(_, listed) {
+    every reading in design.readings(hall) {
+      if reading.level < -30 { listed.has(reading) }
+    }
+  }
+
   readings = design.readings(hall)
   var sections: List<Text> = [
     headline(hall, design),
