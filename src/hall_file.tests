@@ -60,6 +60,10 @@ test "a misspelled name is refused, so that no forbidden area is overlooked" {
     == "forbiden: line 6: forbiden isn't allowed here. Did you mean forbidden?"
 }
 
+test "a second list of forbidden areas is refused, so that it can't replace the first" {
+  expect mistake(`"seats"`, `"forbidden": [], "seats"`) == "forbidden: appears twice"
+}
+
 test "numbers and names are checked" {
   expect mistake(`"amps": 4`, `"amps": 0`) == "amplifier.amps: must be 0.001 to 1000.0"
   expect mistake("1.7", "0") == "seats[1].height: must be 0.1 to 1000"

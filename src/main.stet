@@ -25,6 +25,14 @@ fn report_error(exit_code: u8, message: Str) -> u8 {
 }
 
 fn main() -> u8 {
+  // A report is only written for the hall that was read, and the plan that was made for it.
+  claim before report.write(reported_hall, reported_plan, _) {
+    (any hall_file.read(_) returned read_hall { identical(read_hall, reported_hall) })
+      and any plan.lay_out(planned_hall, _) returned made {
+        identical(planned_hall, reported_hall) and identical(made, reported_plan)
+      }
+  }
+
   options = cli.read<Options>("hearing-loop") catch e { return cli.report(e) }
   source = io.reader_or_stdin(options.file?.path()).read_all() catch e {
     return report_error(2, "{e}")

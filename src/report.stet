@@ -135,6 +135,13 @@ fn design_sections(hall: Hall, design: Design, lists_all_seats: Bool) -> List<Te
 }
 
 pub fn write(hall: Hall, plan: Plan, lists_all_seats: Bool) -> Text {
+  // The directions, the map and the seats are given for the chosen design, and no other.
+  claim before design_sections(_, described, _) {
+    plan.chosen is some(chosen) and identical(described, chosen)
+  }
+
+  claim if plan.chosen is not none { design_sections called }
+
   has_layouts = plan.summaries.any(summary => summary.compared > 0)
   var sections: List<Text> = if plan.chosen is some(design) {
     design_sections(hall, design, lists_all_seats)
