@@ -9,9 +9,10 @@ import os
 import random
 import re
 import subprocess
+from decimal import Decimal
 
 
-def random_hall(rng):
+def whole_meter_hall(rng):
     width, length = rng.randint(6, 30), rng.randint(6, 20)
     xs = {0, width, *rng.sample(range(width), 2)}
     ys = {0, length, *rng.sample(range(length), 2)}
@@ -31,14 +32,72 @@ def random_hall(rng):
     }
 
 
+def in_meters(*millimeters):
+    return [value / 1000 for value in millimeters]
+
+
+def in_millimeters(*meters):
+    return tuple(round(1000 * float(value)) for value in meters)
+
+
+def pieces(rng, end):
+    """Covers 0 to `end`, or nearly, with stretches that touch, overlap or miss by a millimeter."""
+    cut = rng.randint(600, end - 600)
+    return [[rng.choice([0] * 11 + [1]), cut], [end, cut + rng.choice([0, 0, 0, 0, -1, -500, -500, 1])]]
+
+
+def near(rng, lines):
+    """A stretch that begins on one of the lines, or a millimeter to either side of it."""
+    edge = rng.choice(lines) + rng.choice([-1, 0, 1])
+    return [min(max(at, 0), lines[-1]) for at in (edge, edge + rng.choice([-900, 0, 900]))]
+
+
+def millimeter_hall(rng):
+    """Nothing in it is a round number, and a millimeter often decides where the wire may go."""
+    width, length = rng.randint(3000, 30_000), rng.randint(3000, 20_000)
+    xs, ys = (sorted({0, side, *rng.sample(range(side), 2)}) for side in (width, length))
+    routes = [[in_meters(x, y) for y in piece] for x in xs for piece in pieces(rng, length)]
+    routes += [[in_meters(x, y) for x in piece] for y in ys for piece in pieces(rng, width)]
+    rng.shuffle(routes)
+    areas = [zip(near(rng, xs), near(rng, ys)) for _ in range(rng.randint(0, 3))]
+    places = {(rng.randint(0, width), rng.randint(0, length)) for _ in range(rng.randint(1, 40))}
+    amps, volts, max_turns = rng.choice([(9, 12, 1), (4, 30, 10), (4, 30, 10), (0.05, 1000, 300)])
+    return {
+        "room": {"width": width / 1000, "length": length / 1000},
+        "amplifier": {"amps": round(amps * rng.uniform(0.1, 1), 4),
+                      "volts": round(volts * rng.uniform(0.1, 1), 3)},
+        "wire": {"mm2": rng.choice([0.5, 1.31, 4]), "max_turns": max_turns,
+                 "lead": rng.choice([0, rng.randint(1, 80_000) / 1000])},
+        "routes": routes,
+        "forbidden": [{"from": in_meters(*a), "to": in_meters(*b)} for a, b in areas],
+        "seats": [{"name": f"s{index}", "at": in_meters(*at), "height": rng.randint(900, 1900) / 1000}
+                  for index, at in enumerate(sorted(places))],
+    }
+
+
 def is_between(point, a, b):
     return all(min(a[axis], b[axis]) <= point[axis] <= max(a[axis], b[axis]) for axis in (0, 1))
+
+
+def is_permitted(hall, a, b):
+    """Whether a run, in millimeters, lies along the routes and touches no forbidden area."""
+    routes = [[in_millimeters(*end) for end in route] for route in hall["routes"]]
+    areas = [[in_millimeters(*area[end]) for end in ("from", "to")] for area in hall["forbidden"]]
+
+    # The answer can only change where something ends, so try there, and half a millimeter on.
+    axis = 0 if a[1] == b[1] else 1
+    ends = {end[axis] + more for pair in [(a, b), *routes, *areas] for end in pair for more in (0, 0.5)}
+    points = [(at, a[1]) if axis == 0 else (a[0], at) for at in ends]
+    return all(any(is_between(point, *route) for route in routes)
+               and not any(is_between(point, *area) for area in areas)
+               for point in points if is_between(point, a, b))
 
 
 def field(runs, seat):
     """The vertical field for one ampere, from the angles that each run's ends make at the ear."""
     (x, y), total = seat["at"], 0
-    for a, b in runs:
+    for run in runs:
+        a, b = (in_meters(*end) for end in run)
         size = math.dist(a, b)
         east, north = (b[0] - a[0]) / size, (b[1] - a[1]) / size
         along = (x - a[0]) * east + (y - a[1]) * north
@@ -52,18 +111,14 @@ def field(runs, seat):
 def check_path(hall, runs):
     assert runs[0][0] == runs[-1][1], "the circuit isn't closed"
     for a, b in runs:
-        # Routes and forbidden areas are on whole meters, so half meters miss nothing.
-        steps = round(2 * math.dist(a, b))
-        for step in range(steps + 1):
-            point = [a[axis] + (b[axis] - a[axis]) * step / steps for axis in (0, 1)]
-            assert any(is_between(point, *route) for route in hall["routes"]), point
-            assert not any(is_between(point, f["from"], f["to"]) for f in hall["forbidden"]), point
+        assert (a[0] == b[0]) != (a[1] == b[1]) and is_permitted(hall, a, b), (a, b)
 
 
 def check_seats(hall, runs, amps, turns, report):
     rows = re.findall(r"^  (s\d+) +\(.*\) +(no signal|\S+ dB) +(.*)$", report, re.M)
     assert [name for name, _, _ in rows] == [seat["name"] for seat in hall["seats"]]
-    rounding = 0.05 + 20 * math.log10(amps / (amps - 0.005))  # of the level and the current
+    # The level is rounded, and so is the current, by at most 0.005 A and at most half a percent.
+    rounding = 0.05 - 20 * math.log10(1 - 0.005 / max(amps, 1))
     for seat, (_, printed, verdict) in zip(hall["seats"], rows):
         strength = abs(field(runs, seat)) * amps * turns / 0.4
         if printed == "no signal":
@@ -79,22 +134,22 @@ def check_seats(hall, runs, amps, turns, report):
 
 
 def check(hall, report):
-    turns, amps, volts, wire = (float(re.search(rf"^  {name} +(\S+)", report, re.M)[1])
+    turns, amps, volts, wire = (re.search(rf"^  {name} +(\S+)", report, re.M)[1]
                                 for name in ("Turns", "Current", "Voltage", "Wire"))
+    turns, amps, volts = int(turns), float(amps), float(volts)
     directions = report.split("\n\n")[1]
-    points = [(int(x), int(y)) for x, y in re.findall(r"\((\d+), (\d+)\)", directions)]
+    points = [in_millimeters(*point) for point in re.findall(r"\((\S+), (\S+)\)", directions)]
     runs = list(zip(points, points[1:]))
     check_path(hall, runs)
     check_seats(hall, runs, amps, turns, report)
-    assert turns in (1, 2, 3, 4)
+    assert 1 <= turns <= hall["wire"]["max_turns"]
     assert amps <= hall["amplifier"]["amps"] and volts <= hall["amplifier"]["volts"]
-    assert wire == turns * sum(math.dist(a, b) for a, b in runs) + 2 * hall["wire"]["lead"]
-    assert volts > amps * 0.01724 * wire / hall["wire"]["mm2"], "that's less than Ohm's law needs"
+    needed = round(turns * sum(math.dist(a, b) for a, b in runs) + 2000 * hall["wire"]["lead"])
+    assert needed <= 1000 * Decimal(wire) < needed + 100
+    assert volts > amps * 0.01724e-3 * needed / hall["wire"]["mm2"], "that's less than Ohm's law needs"
 
 
-headlines = []
-for seed in range(300):
-    hall = random_hall(random.Random(seed))
+def run_and_check(hall):
     run = subprocess.run([os.environ["PROGRAM"], "--all-seats"], input=json.dumps(hall),
                          capture_output=True, text=True)
     try:
@@ -102,9 +157,12 @@ for seed in range(300):
         if run.returncode == 0:
             check(hall, run.stdout)
     except AssertionError:
-        print(f"seed {seed}: {json.dumps(hall)}\n{run.stdout}{run.stderr}")
+        print(f"{json.dumps(hall)}\n{run.stdout}{run.stderr}")
         raise
-    headlines.append(run.stdout.splitlines()[0])
+    return run.stdout
 
-for shape in ("perimeter", "figure-eight"):
-    assert headlines.count(f"Most even layout: {shape}") >= 30, f"too few halls got a {shape}"
+
+for random_hall in (whole_meter_hall, millimeter_hall):
+    reports = [run_and_check(random_hall(random.Random(seed))) for seed in range(300)]
+    for outcome in ("Most even layout: perimeter", "Most even layout: figure-eight"):
+        assert sum(outcome in report for report in reports) >= 30, f"too few halls got: {outcome}"
