@@ -1,4 +1,4 @@
-import ./shapes { figure_eight, rectangle }
+import ./shapes { figure_eight, rectangle, segment }
 
 const wire = Wire { cross_section: 1.5, max_turns: 10, lead: 0 }
 
@@ -40,4 +40,22 @@ test "the lead goes out and back, once" {
   with_lead = Wire { ..wire, lead: 50_000 }
   expect with_lead.total_length(40_000, 3) == 220_000
   expect with_lead.impedance(Load { resistance: 0.0, inductance: 0.0 }, 3).is_near(1.202, 0.001)
+}
+
+// Adds up dl · dl' / r over each pair of centimeters, for two wires that run east or west.
+fn inductance_by_small_steps(a: Segment, b: Segment) -> F64 {
+  var total = 0.0
+  for a_x in a.bounds().low.x..a.bounds().high.x by 10 {
+    for b_x in b.bounds().low.x..b.bounds().high.x by 10 {
+      total += 0.01 * 0.01 / meters(a_x - b_x).hypot(meters(a.from.y - b.from.y))
+    }
+  }
+
+  1e-7 * total * F64((a.to.x - a.from.x).sign() * (b.to.x - b.from.x).sign())
+}
+
+test "two offset wires have the inductance of a sum of small steps" (from: u8, to: u8, apart: u8) {
+  a = segment(500, 0, 1500, 0)
+  b = segment(20 * Int(from), 200 + Int(apart), 20 * Int(to) + 10, 200 + Int(apart))
+  expect (mutual_inductance(a, b, 0.0) / inductance_by_small_steps(a, b)).is_near(1.0, 0.001)
 }

@@ -1,8 +1,5 @@
 #!/usr/bin/env python3
-"""Reads the built program's reports on random halls as an installer would, and checks them.
-
-It shares nothing with the program, and works out the field by another formula.
-"""
+"""Reads the built program's reports on random halls as an installer would, and checks them."""
 import json
 import math
 import os
@@ -10,6 +7,8 @@ import random
 import re
 import subprocess
 from decimal import Decimal
+
+from model import field, impedances, in_meters, in_millimeters, is_permitted
 
 
 def whole_meter_hall(rng):
@@ -30,14 +29,6 @@ def whole_meter_hall(rng):
         "seats": [{"name": f"s{index}", "at": at, "height": rng.choice([1.2, 1.7])}
                   for index, at in enumerate(sorted(places))],
     }
-
-
-def in_meters(*millimeters):
-    return [value / 1000 for value in millimeters]
-
-
-def in_millimeters(*meters):
-    return tuple(round(1000 * float(value)) for value in meters)
 
 
 def pieces(rng, end):
@@ -75,37 +66,9 @@ def millimeter_hall(rng):
     }
 
 
-def is_between(point, a, b):
-    return all(min(a[axis], b[axis]) <= point[axis] <= max(a[axis], b[axis]) for axis in (0, 1))
-
-
-def is_permitted(hall, a, b):
-    """Whether a run, in millimeters, lies along the routes and touches no forbidden area."""
-    routes = [[in_millimeters(*end) for end in route] for route in hall["routes"]]
-    areas = [[in_millimeters(*area[end]) for end in ("from", "to")] for area in hall["forbidden"]]
-
-    # The answer can only change where something ends, so try there, and half a millimeter on.
-    axis = 0 if a[1] == b[1] else 1
-    ends = {end[axis] + more for pair in [(a, b), *routes, *areas] for end in pair for more in (0, 0.5)}
-    points = [(at, a[1]) if axis == 0 else (a[0], at) for at in ends]
-    return all(any(is_between(point, *route) for route in routes)
-               and not any(is_between(point, *area) for area in areas)
-               for point in points if is_between(point, a, b))
-
-
-def field(runs, seat):
-    """The vertical field for one ampere, from the angles that each run's ends make at the ear."""
-    (x, y), total = seat["at"], 0
-    for run in runs:
-        a, b = (in_meters(*end) for end in run)
-        size = math.dist(a, b)
-        east, north = (b[0] - a[0]) / size, (b[1] - a[1]) / size
-        along = (x - a[0]) * east + (y - a[1]) * north
-        left = (y - a[1]) * east - (x - a[0]) * north
-        distance = math.hypot(left, seat["height"])
-        angles = math.sin(math.atan2(along, distance)) + math.sin(math.atan2(size - along, distance))
-        total += angles * left / (4 * math.pi * distance**2)
-    return total
+def rounding_of(figure):
+    """The most that a printed current or voltage may be out by: 0.005, or half a percent if less."""
+    return 0.005 * min(figure / 0.995, 1)
 
 
 def check_path(hall, runs):
@@ -147,6 +110,11 @@ def check(hall, report):
     needed = round(turns * sum(math.dist(a, b) for a, b in runs) + 2000 * hall["wire"]["lead"])
     assert needed <= 1000 * Decimal(wire) < needed + 100
     assert volts > amps * 0.01724e-3 * needed / hall["wire"]["mm2"], "that's less than Ohm's law needs"
+
+    # The printed current needs the printed voltage, to within the rounding of each.
+    ohms = impedances(hall, runs)[turns]
+    assert abs(volts - amps * ohms) <= rounding_of(volts) + rounding_of(amps) * ohms
+    assert amps * ohms <= hall["amplifier"]["volts"], "the printed current needs too much voltage"
 
 
 def run_and_check(hall):
