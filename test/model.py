@@ -3,7 +3,9 @@
 A hall is as its JSON file has it. A run is a straight piece of wire: two points, in millimeters.
 """
 import functools
+import itertools
 import math
+from dataclasses import dataclass
 
 
 def in_meters(*millimeters):
@@ -25,29 +27,33 @@ def is_permitted(hall, a, b):
 
     # The answer can only change where something ends, so try there, and half a millimeter on.
     axis = 0 if a[1] == b[1] else 1
-    ends = {end[axis] + more for pair in [(a, b), *routes, *areas] for end in pair for more in (0, 0.5)}
+    ends = {end[axis] for pair in [(a, b), *routes, *areas] for end in pair}
+    ends |= {end + 0.5 for end in ends}
     points = [(at, a[1]) if axis == 0 else (a[0], at) for at in ends]
     return all(any(is_between(point, *route) for route in routes)
                and not any(is_between(point, *area) for area in areas)
                for point in points if is_between(point, a, b))
 
 
+@functools.lru_cache(maxsize=10_000)
+def run_field(run, x, y, height):
+    """The vertical field for one ampere, from the angles that the run's ends make at the ear."""
+    a, b = (in_meters(*end) for end in run)
+    size = math.dist(a, b)
+    east, north = (b[0] - a[0]) / size, (b[1] - a[1]) / size
+    along = (x - a[0]) * east + (y - a[1]) * north
+    left = (y - a[1]) * east - (x - a[0]) * north
+    distance = math.hypot(left, height)
+    angles = math.sin(math.atan2(along, distance)) + math.sin(math.atan2(size - along, distance))
+    return angles * left / (4 * math.pi * distance**2)
+
+
 def field(runs, seat):
-    """The vertical field for one ampere, from the angles that each run's ends make at the ear."""
-    (x, y), total = seat["at"], 0
-    for run in runs:
-        a, b = (in_meters(*end) for end in run)
-        size = math.dist(a, b)
-        east, north = (b[0] - a[0]) / size, (b[1] - a[1]) / size
-        along = (x - a[0]) * east + (y - a[1]) * north
-        left = (y - a[1]) * east - (x - a[0]) * north
-        distance = math.hypot(left, seat["height"])
-        angles = math.sin(math.atan2(along, distance)) + math.sin(math.atan2(size - along, distance))
-        total += angles * left / (4 * math.pi * distance**2)
-    return total
+    (x, y), height = seat["at"], seat["height"]
+    return sum(run_field(run, x, y, height) for run in runs)
 
 
-@functools.cache
+@functools.lru_cache(maxsize=10_000)
 def coupling(first, second, mm2):
     """The mutual inductance of two runs in henries, or of one run with itself."""
     along = 0 if first[0][1] == first[1][1] else 1
@@ -62,7 +68,8 @@ def coupling(first, second, mm2):
         return 2e-10 * (abs(size) * math.log((abs(size) + diagonal) / gap) - diagonal + gap)
 
     a, b, c, d = (end[along] for end in (*first, *second))
-    return (side_by_side(d - a) + side_by_side(c - b) - side_by_side(c - a) - side_by_side(d - b)) / 2
+    return (side_by_side(d - a) + side_by_side(c - b)
+            - side_by_side(c - a) - side_by_side(d - b)) / 2
 
 
 def impedances(hall, runs):
@@ -73,3 +80,69 @@ def impedances(hall, runs):
     return {turns: math.hypot(0.01724 * (turns * meters + 2 * lead) / mm2,
                               2 * math.pi * 1600 * (turns**2 * henries + 0.7e-6 * lead))
             for turns in range(1, hall["wire"]["max_turns"] + 1)}
+
+
+def outline(cells):
+    """The runs that go counterclockwise around a set of cells, each of which is its four runs."""
+    sides = {run for cell in cells for run in cell}
+    return [(a, b) for a, b in sides if (b, a) not in sides]
+
+
+def is_one_ring(runs):
+    following, at, visited = dict(runs), runs[0][0], set()
+    while at not in visited:
+        visited.add(at)
+        at = following[at]
+    return len(visited) == len(runs)
+
+
+def layouts(hall):
+    """Gives each layout's shape and runs, by trying every set of the cells between the routes."""
+    xs, ys = (in_millimeters(*sorted({a[axis] for a, b in hall["routes"] if a[axis] == b[axis]}))
+              for axis in (0, 1))
+    cells = [tuple(itertools.pairwise([(x0, y0), (x1, y0), (x1, y1), (x0, y1), (x0, y0)]))
+             for x0, x1 in itertools.pairwise(xs) for y0, y1 in itertools.pairwise(ys)]
+    permitted = {run for cell in cells for run in cell if is_permitted(hall, *run)}
+
+    rings = {}
+    for size in range(1, len(cells) + 1):
+        for region in itertools.combinations(cells, size):
+            runs = outline(region)
+            if permitted.issuperset(runs) and is_one_ring(runs):
+                rings[frozenset(region)] = runs
+                yield "perimeter", runs
+
+    for one, other in itertools.combinations(rings, 2):
+        if not one & other and one | other in rings:
+            yield "figure-eight", rings[one] + [(b, a) for a, b in rings[other]]
+
+
+@dataclass
+class Design:
+    good: int
+    spread: int  # in tenths of a decibel
+    drives: dict  # the amps and volts for each number of turns
+
+    def unevenness(self):
+        return -self.good, self.spread
+
+    def fewest_turns(self, amplifier):
+        """None if the amplifier can't drive it."""
+        return next((turns for turns, (amps, volts) in self.drives.items()
+                     if amps <= amplifier["amps"] and volts <= amplifier["volts"]), None)
+
+
+def assess(hall, runs):
+    """Tries each seat as the weakest good one. None if no seat has any field."""
+    silence = -2000
+    strengths = [max(abs(field(runs, seat)) / 0.4, 10 ** (silence / 200)) for seat in hall["seats"]]
+    levels = [round(200 * math.log10(strength)) for strength in strengths]
+    groups = [[level for level in levels if low <= level <= low + 60]
+              for low in levels if low > silence]
+    if not groups:
+        return None
+    good = max(groups, key=lambda group: (len(group), min(group)))
+    ampere_turns = 10 ** (math.ceil(-(min(good) + max(good)) / 2) / 200)
+    drives = {turns: (ampere_turns / turns, ampere_turns / turns * ohms)
+              for turns, ohms in impedances(hall, runs).items()}
+    return Design(len(good), max(levels) - min(levels), drives)

@@ -2,13 +2,27 @@
 """Reads the built program's reports on random halls as an installer would, and checks them."""
 import json
 import math
+import multiprocessing
 import os
 import random
 import re
 import subprocess
 from decimal import Decimal
 
-from model import field, impedances, in_meters, in_millimeters, is_permitted
+from model import assess, field, impedances, in_meters, in_millimeters, is_permitted, layouts
+
+SHAPES = ("perimeter", "figure-eight")
+NO_CIRCUIT = "No layout: the routes make no closed circuit that avoids the forbidden areas."
+NO_DRIVE = "No layout: the amplifier can't drive any of those that were compared."
+
+# Each kind of hall has to reach each outcome this often, or the checks would show little.
+FEWEST_HALLS = {
+    "Most even layout: perimeter": 30,
+    "Most even layout: figure-eight": 30,
+    "A larger amplifier": 30,
+    NO_DRIVE: 30,
+    NO_CIRCUIT: 10,
+}
 
 
 def whole_meter_hall(rng):
@@ -34,7 +48,8 @@ def whole_meter_hall(rng):
 def pieces(rng, end):
     """Covers 0 to `end`, or nearly, with stretches that touch, overlap or miss by a millimeter."""
     cut = rng.randint(600, end - 600)
-    return [[rng.choice([0] * 11 + [1]), cut], [end, cut + rng.choice([0, 0, 0, 0, -1, -500, -500, 1])]]
+    start, gap = rng.choice([0] * 11 + [1]), rng.choice([0, 0, 0, 0, -1, -500, -500, 1])
+    return [[start, cut], [end, cut + gap]]
 
 
 def near(rng, lines):
@@ -50,7 +65,7 @@ def millimeter_hall(rng):
     routes = [[in_meters(x, y) for y in piece] for x in xs for piece in pieces(rng, length)]
     routes += [[in_meters(x, y) for x in piece] for y in ys for piece in pieces(rng, width)]
     rng.shuffle(routes)
-    areas = [zip(near(rng, xs), near(rng, ys)) for _ in range(rng.randint(0, 3))]
+    areas = [zip(near(rng, xs), near(rng, ys)) for _ in range(rng.choice([0, 1, 2, 3, 12]))]
     places = {(rng.randint(0, width), rng.randint(0, length)) for _ in range(rng.randint(1, 40))}
     amps, volts, max_turns = rng.choice([(9, 12, 1), (4, 30, 10), (4, 30, 10), (0.05, 1000, 300)])
     return {
@@ -61,13 +76,14 @@ def millimeter_hall(rng):
                  "lead": rng.choice([0, rng.randint(1, 80_000) / 1000])},
         "routes": routes,
         "forbidden": [{"from": in_meters(*a), "to": in_meters(*b)} for a, b in areas],
-        "seats": [{"name": f"s{index}", "at": in_meters(*at), "height": rng.randint(900, 1900) / 1000}
+        "seats": [{"name": f"s{index}", "at": in_meters(*at),
+                   "height": rng.randint(900, 1900) / 1000}
                   for index, at in enumerate(sorted(places))],
     }
 
 
 def rounding_of(figure):
-    """The most that a printed current or voltage may be out by: 0.005, or half a percent if less."""
+    """How far out a printed current or voltage may be: 0.005, or half a percent if less."""
     return 0.005 * min(figure / 0.995, 1)
 
 
@@ -96,7 +112,7 @@ def check_seats(hall, runs, amps, turns, report):
     assert f"Seats    {counts}\n" in report
 
 
-def check(hall, report):
+def check_layout(hall, report, most_even):
     turns, amps, volts, wire = (re.search(rf"^  {name} +(\S+)", report, re.M)[1]
                                 for name in ("Turns", "Current", "Voltage", "Wire"))
     turns, amps, volts = int(turns), float(amps), float(volts)
@@ -109,28 +125,100 @@ def check(hall, report):
     assert amps <= hall["amplifier"]["amps"] and volts <= hall["amplifier"]["volts"]
     needed = round(turns * sum(math.dist(a, b) for a, b in runs) + 2000 * hall["wire"]["lead"])
     assert needed <= 1000 * Decimal(wire) < needed + 100
-    assert volts > amps * 0.01724e-3 * needed / hall["wire"]["mm2"], "that's less than Ohm's law needs"
+    assert volts > amps * 0.01724e-3 * needed / hall["wire"]["mm2"], "less than Ohm's law needs"
 
     # The printed current needs the printed voltage, to within the rounding of each.
     ohms = impedances(hall, runs)[turns]
     assert abs(volts - amps * ohms) <= rounding_of(volts) + rounding_of(amps) * ohms
     assert amps * ohms <= hall["amplifier"]["volts"], "the printed current needs too much voltage"
 
+    design = assess(hall, runs)
+    assert design.unevenness() == most_even.unevenness(), "a more even layout could be driven"
+    assert turns == design.fewest_turns(hall["amplifier"])
+    assert f"Spread   {spread_text(design)} from" in report
+    for printed, exact in zip((amps, volts), design.drives[turns]):
+        assert abs(printed - exact) <= rounding_of(printed)
 
-def run_and_check(hall):
+
+def spread_text(design):
+    return "over 60 dB" if design.spread > 600 else f"{design.spread / 10} dB"
+
+
+def most_even_of(designs):
+    return min(filter(None, designs), key=lambda design: design.unevenness(), default=None)
+
+
+def drivable(hall, designs):
+    return [design for design in designs if design and design.fewest_turns(hall["amplifier"])]
+
+
+def check_comparison(hall, report, shape, designs):
+    row = re.split(r"  +", re.search(rf"^  {shape}  +(.*)", report, re.M)[1])
+    accepted = drivable(hall, designs)
+    assert row[:2] == [str(len(designs)), str(len(designs) - len(accepted))]
+    best = most_even_of(accepted)
+    assert row[2:4] == ([str(best.good), spread_text(best)] if best else [])
+    for printed, rating in zip(row[5:7], ("amps", "volts")):
+        assert float(printed.split()[0]) <= hall["amplifier"][rating]
+
+
+def check_advice(report, designs, ours):
+    """A larger amplifier is suggested just if it would help, and one of the given size does."""
+    advice = re.search(r"it needs (\S+) A and (\S+) V", report)
+    ideal = most_even_of(designs)
+    assert bool(advice) == bool(ideal and (not ours or ideal.unevenness() < ours.unevenness()))
+    if advice:
+        larger = {"amplifier": {"amps": float(advice[1]), "volts": float(advice[2])}}
+        assert ideal.unevenness() in [design.unevenness() for design in drivable(larger, designs)]
+
+
+def check(hall, report, by_shape):
+    designs = sum(by_shape.values(), [])
+    if not designs:
+        assert report == f"{NO_CIRCUIT}\n"
+        return
+
+    ours = most_even_of(drivable(hall, designs))
+    if ours:
+        assert report.startswith("Most even layout"), "the amplifier can drive a layout"
+        check_layout(hall, report, ours)
+    else:
+        assert report.startswith(NO_DRIVE)
+    for shape in SHAPES:
+        check_comparison(hall, report, shape, by_shape[shape])
+    check_advice(report, designs, ours)
+
+
+def run_and_check(hall, by_shape):
     run = subprocess.run([os.environ["PROGRAM"], "--all-seats"], input=json.dumps(hall),
                          capture_output=True, text=True)
     try:
         assert run.returncode == (1 if run.stdout.startswith("No layout") else 0)
-        if run.returncode == 0:
-            check(hall, run.stdout)
-    except AssertionError:
+        check(hall, run.stdout, by_shape)
+    except Exception:
         print(f"{json.dumps(hall)}\n{run.stdout}{run.stderr}")
         raise
     return run.stdout
 
 
-for random_hall in (whole_meter_hall, millimeter_hall):
-    reports = [run_and_check(random_hall(random.Random(seed))) for seed in range(300)]
-    for outcome in ("Most even layout: perimeter", "Most even layout: figure-eight"):
-        assert sum(outcome in report for report in reports) >= 30, f"too few halls got: {outcome}"
+def try_hall(hall):
+    """Checks the hall's report, and returns it. Also tries ratings that only just do, or don't."""
+    by_shape = {shape: [] for shape in SHAPES}
+    for shape, runs in layouts(hall):
+        by_shape[shape].append(assess(hall, runs))
+
+    if ours := most_even_of(drivable(hall, sum(by_shape.values(), []))):
+        amps, volts = ours.drives[ours.fewest_turns(hall["amplifier"])]
+        enough, short = 1.000001, 0.999999
+        for of_amps, of_volts in ((enough, enough), (short, enough), (enough, short)):
+            amplifier = {"amps": amps * of_amps, "volts": volts * of_volts}
+            run_and_check({**hall, "amplifier": amplifier}, by_shape)
+    return run_and_check(hall, by_shape)
+
+
+if __name__ == "__main__":
+    for random_hall in (whole_meter_hall, millimeter_hall):
+        with multiprocessing.Pool(4) as pool:
+            reports = pool.map(try_hall, [random_hall(random.Random(seed)) for seed in range(300)])
+        for outcome, fewest in FEWEST_HALLS.items():
+            assert sum(outcome in report for report in reports) >= fewest, f"too few got: {outcome}"
