@@ -93,12 +93,41 @@ def check_path(hall, runs):
         assert (a[0] == b[0]) != (a[1] == b[1]) and is_permitted(hall, a, b), (a, b)
 
 
+def seat_rows(report):
+    """Each listed seat's name, x, y, level and verdict."""
+    return re.findall(r"^  (s\d+) +\((\S+), (\S+)\) +(no signal|\S+ dB) +(.*)$", report, re.M)
+
+
+def check_map(hall, verdicts, report):
+    """There's a W within a cell of each weak seat, and nowhere else."""
+    rows = [line[2:] for line in reversed(report.split("\n\n")[2].splitlines()[1:-1])]
+    marks = [(x, y) for y, row in enumerate(rows) for x, mark in enumerate(row) if mark == "W"]
+    cell = math.ceil(max(in_millimeters(*hall["room"].values())) / 72) / 1000
+    weak = [(seat["at"][0] / cell, seat["at"][1] / (2 * cell))
+            for seat, verdict in zip(hall["seats"], verdicts) if verdict == "weak"]
+    assert all(any(math.dist(seat, mark) < 1 for mark in marks) for seat in weak)
+    assert all(any(math.dist(seat, mark) < 1 for seat in weak) for mark in marks)
+
+
+def check_usual_report(report, with_all_seats):
+    """It differs only in listing just the seats that aren't good, with the weakest first."""
+    rows = seat_rows(report)
+    assert sorted(rows) == sorted(row for row in seat_rows(with_all_seats) if row[-1] != "good")
+    levels = [-math.inf if level == "no signal" else float(level[:-3]) for *_, level, _ in rows]
+    assert levels == sorted(levels)
+    usual, full = ([part for part in text.split("\n\n") if not seat_rows(part)]
+                   for text in (report, with_all_seats))
+    assert usual == full
+
+
 def check_seats(hall, runs, amps, turns, report):
-    rows = re.findall(r"^  (s\d+) +\(.*\) +(no signal|\S+ dB) +(.*)$", report, re.M)
-    assert [name for name, _, _ in rows] == [seat["name"] for seat in hall["seats"]]
+    rows = seat_rows(report)
+    listed = [(name, (float(x), float(y))) for name, x, y, _, _ in rows]
+    assert listed == [(seat["name"], tuple(seat["at"])) for seat in hall["seats"]]
+
     # The level is rounded, and so is the current, by at most 0.005 A and at most half a percent.
     rounding = 0.05 - 20 * math.log10(1 - 0.005 / max(amps, 1))
-    for seat, (_, printed, verdict) in zip(hall["seats"], rows):
+    for seat, (*_, printed, verdict) in zip(hall["seats"], rows):
         strength = abs(field(runs, seat)) * amps * turns / 0.4
         if printed == "no signal":
             assert strength < 0.001 and verdict == "weak"
@@ -107,9 +136,10 @@ def check_seats(hall, runs, amps, turns, report):
         assert abs(level - 20 * math.log10(strength)) <= rounding, seat
         assert verdict == ("weak" if level < -3 else "too strong" if level > 3 else "good")
 
-    verdicts = [verdict for _, _, verdict in rows]
+    verdicts = [verdict for *_, verdict in rows]
     counts = ", ".join(f"{verdicts.count(name)} {name}" for name in ("weak", "good", "too strong"))
     assert f"Seats    {counts}\n" in report
+    check_map(hall, verdicts, report)
 
 
 def check_layout(hall, report, most_even):
@@ -189,12 +219,17 @@ def check(hall, report, by_shape):
     check_advice(report, designs, ours)
 
 
+def run_program(hall, *options):
+    return subprocess.run([os.environ["PROGRAM"], *options], input=json.dumps(hall),
+                          capture_output=True, text=True)
+
+
 def run_and_check(hall, by_shape):
-    run = subprocess.run([os.environ["PROGRAM"], "--all-seats"], input=json.dumps(hall),
-                         capture_output=True, text=True)
+    run = run_program(hall, "--all-seats")
     try:
         assert run.returncode == (1 if run.stdout.startswith("No layout") else 0)
         check(hall, run.stdout, by_shape)
+        check_usual_report(run_program(hall).stdout, run.stdout)
     except Exception:
         print(f"{json.dumps(hall)}\n{run.stdout}{run.stderr}")
         raise
