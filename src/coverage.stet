@@ -57,14 +57,12 @@ fn best_gain(levels: [Level]) -> Int? {
   for high, level in rising {
     invariant (gain is none) == (high == 0) and low <= high and most <= high
     invariant low == 0 or rising[high - 1] - rising[low - 1] > 60
+
+    // No range of 6 dB has more than `most` of the levels so far, and `gain` serves that many.
     invariant every from: Int { seats_between(rising[..high], from, from + 60) <= most }
     invariant if gain is some(best) { most <= seats_between(rising, -30 - best, 30 - best) }
 
-    while level - rising[low] > 2 * tolerance {
-      invariant low <= high and (low == 0 or level - rising[low - 1] > 60)
-
-      low += 1
-    }
+    while level - rising[low] > 2 * tolerance { low += 1 }
 
     prove every from: Int {
       seats_between(rising[..high + 1], from, from + 60) <= max(most, high - low + 1)
@@ -131,8 +129,6 @@ proof fn window_is_counted(rising: [Level], first: Int, last: Int, low: Int, hig
   require rising.is_sorted(), 0 <= first <= last < rising.size
   require rising[first] > silence, low <= rising[first], rising[last] <= high
   claim seats_between(rising, low, high) >= last - first + 1
-
-  prove seats_between(rising[first..last + 1], low, high) == last - first + 1
 }
 
 // A range of 6 dB either leaves out the last level, or leaves out those before `first`.

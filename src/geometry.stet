@@ -101,8 +101,10 @@ pub fn Segment.follows(self, routes: [Segment]) -> Bool {
       Point { ..reached, y: reached.y + 1 }
     }
 
+    // If no route has this step, it's the one that shows that the segment strays.
     spec step_ahead = Segment { from: reached, to: next }
     prove step_ahead.length() == 1 and is_part_of(step_ahead, self)
+
     onward = routes.first_where(route => route.bounds().has(reached) and route.bounds().has(next))
       else return false
     end = onward.bounds().high

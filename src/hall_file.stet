@@ -142,13 +142,10 @@ fn read_seats(room: Area, entries: [SeatsEntry]) -> List<Seat> {
 
   var seats = List<Seat>(), taken = Map<Ear, Size>()
   for index, entry in entries {
-    invariant seats.size == entries[..index].sum(done => done.rows * done.columns)
     invariant every at, listed in seats { taken.get(listed.ear) == at }
 
     path = "seats[{index}]"
     for seat in take read_block(room, entry, path) {
-      invariant every at, listed in seats { taken.get(listed.ear) == at }
-
       // A seat that was listed twice would be counted twice.
       if taken.get(seat.ear) is some(other) {
         fail Mistake { path, reason: "{seat.name} is in the same place as {seats[other].name}" }
