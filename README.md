@@ -58,21 +58,48 @@ a field meter.
 ## How far to trust it
 **Proved**
 - A layout's segments join end to end, and the last returns to the start.
-- The chosen layout's calculated current and voltage are within the amplifier's ratings. A layout's
-  turns are a whole number, and the fewest that fit, if any up to `max_turns` do.
-- The counts of weak, good and too strong add up to the number of seats, and each counts just the
-  levels in its range.
-- Given the compared designs, the choice is one that the amplifier can drive, if there's any, and
-  none that it can drive is more even.
-- The step that marks seats on the map leaves a `W` in each weak seat's cell, even a shared one.
+- If the amplifier can drive any layout that the search found, one of those is chosen, and none that
+  it can drive is more even. Those are the layouts that are counted as compared.
+- The calculated current and voltage are within the amplifier's ratings, for the chosen layout and
+  for the best of each shape. A layout's turns are a whole number, and the fewest that fit, if any
+  up to `max_turns` do.
+- No other current, in steps of 0.1 dB, makes more of a layout's seats good. That leaves out seats
+  with no field at all.
+- The chosen layout's current, voltage, wire length, counts and spread are worked out from its own
+  circuit, and so is each seat's level, for the same current.
+- The counts of weak, good and too strong add up to the number of seats, and each counts just those
+  of the seats' levels that are in its range.
+- A layout is only named as out of reach if the amplifier can't drive it, and it's more even than
+  the choice.
+- The report's part on the layout is written for the chosen one. If any seat is weak, it makes a
+  list of seats, from readings that include every weak one. The step that marks seats on the map
+  leaves a `W` in each weak seat's cell, even a shared one.
+- Once the JSON is parsed, the step that reads forbidden areas keeps each one whole, and the step
+  that reads seats gives as many as were listed, with no two at the same place and height.
 
-**Checked on every run**, by a check that's proved to miss no point
-- The chosen wire touches no forbidden area.
+The proofs take the formulas for the field, the level, the current, the impedance and a turn's
+length as they're written. They don't cover the search, or how the report's text is put together.
+Nor do they rule out that a run stops with a panic.
+
+**Checked on every run.** Each check is proved to let nothing wrong through. If one failed, the
+program would stop without printing a layout.
+- Every millimeter of the chosen wire is on a route, and it touches no forbidden area. The lead
+  isn't checked, since the file doesn't say where it runs.
+- The digits for a current or a voltage read back within half a percent of the calculated figure.
+  For a layout that we could use, they're within the ratings, and so is the voltage that the rounded
+  current needs. For one that's out of reach, they're at least what it needs.
 
 **Only tested**
 - The field, against a textbook formula and two other ways of summing it.
-- The resistance, inductance and voltage, against handbook formulas.
-- That the search keeps to the routes and finds each layout once, against a brute-force model.
-- That no other current makes more seats good.
-- Reading the file, and printing the report and the map. A separate checker reads the reports for
-  300 random halls, and works out the path, the wire length and each seat's level for itself.
+- The resistance, inductance and voltage, against handbook formulas and a sum of small steps.
+- That the search finds every layout once, against brute-force models, for up to four routes each
+  way.
+- The rest of reading the file, and printing the report and the map.
+
+A separate checker, [test/random_halls.py](test/random_halls.py), reads the reports for 600 random
+halls, half of them measured to the millimeter and with fractional ratings. It checks the path and
+the weak seats on the map, and works out the wire length, the voltage and each seat's level for
+itself. It also assesses every layout, to see that the choice, or a "No layout", is deserved. Each
+hall with a layout is run again with ratings that only just do, and with ones that just don't.
+
+Nothing has been compared with a real loop.
