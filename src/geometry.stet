@@ -56,10 +56,8 @@ pub fn Segment.first_point_in(self, area: Area) -> Point? {
 }
 
 pub fn Segment.avoids(self, areas: [Area]) -> Bool {
-  claim if result {
-    every area in areas {
-      every point: Point { not (is_on(point, self) and area.has(point)) }
-    }
+  claim result == every area in areas {
+    every point: Point { not (is_on(point, self) and area.has(point)) }
   }
 
   areas.all(area => @first_point_in(area) is none)

@@ -111,7 +111,7 @@ fn near_miss(design: Design) -> Text {
 }
 
 fn design_sections(hall: Hall, design: Design, lists_all_seats: Bool) -> List<Text> {
-  // A weak seat always brings a list, and that list has every weak seat, at its own level.
+  // A weak seat always brings a list, which is made from readings that include every weak one.
   claim if design.is_consistent(hall) and design.coverage.weak > 0 { seat_list called }
   claim before seat_list(_, listed) {
     every reading in design.readings(hall) {
