@@ -59,7 +59,8 @@ a field meter.
 **Proved**
 - A layout's segments join end to end, and the last returns to the start.
 - If the amplifier can drive any layout that the search found, one of those is chosen, and none that
-  it can drive is more even. Those are the layouts that are counted as compared.
+  it can drive is more even, or as even with less wire. The same goes for the best of each shape.
+  Those are the layouts that are counted as compared.
 - The calculated current and voltage are within the amplifier's ratings, for the chosen layout and
   for the best of each shape. A layout's turns are a whole number, and the fewest that fit, if any
   up to `max_turns` do.
@@ -70,7 +71,7 @@ a field meter.
 - The counts of weak, good and too strong add up to the number of seats, and each counts just those
   of the seats' levels that are in its range.
 - A layout is only named as out of reach if the amplifier can't drive it, and it's more even than
-  the choice.
+  the choice. If any that was compared is more even than the choice, the most even one is named.
 - The report's part on the layout is written for the chosen one. If any seat is weak, it makes a
   list of seats, from readings that include every weak one. The step that marks seats on the map
   leaves a `W` in each weak seat's cell, even a shared one.

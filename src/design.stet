@@ -84,6 +84,12 @@ pub spec fn is_as_even(a: Coverage, b: Coverage) -> Bool {
   a.good > b.good or (a.good == b.good and a.spread <= b.spread)
 }
 
+// Whether `a` is more even, or else as even and with no more wire.
+pub spec fn is_as_good(a: Design, b: Design) -> Bool {
+  is_as_even(a.coverage, b.coverage)
+    and (a.wire_length <= b.wire_length or not is_as_even(b.coverage, a.coverage))
+}
+
 // Returns the most even design that the amplifier can drive.
 pub fn choose(designs: [Design], amplifier: Amplifier) -> Design? {
   claim (result is none) == every design in designs { not is_within(design.drive, amplifier) }
@@ -91,7 +97,7 @@ pub fn choose(designs: [Design], amplifier: Amplifier) -> Design? {
     is_within(chosen.drive, amplifier)
       and (any design in designs { identical(design, chosen) })
       and every design in designs {
-        if is_within(design.drive, amplifier) { is_as_even(chosen.coverage, design.coverage) }
+        if is_within(design.drive, amplifier) { is_as_good(chosen, design) }
       }
   }
 

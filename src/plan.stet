@@ -1,6 +1,6 @@
 // Compares a hall's layouts, and settles on one.
 import parallel
-import ./design { Design, assess, choose, is_as_even, is_within }
+import ./design { Design, assess, choose, is_as_even, is_as_good, is_within }
 import ./geometry { Point, is_along, is_on }
 import ./hall { Hall }
 import ./network { Network }
@@ -18,6 +18,10 @@ pub data Plan {
 
 fn assess_all(hall: Hall, layouts: [Layout]) -> List<Design> {
   claim every design in result { layouts.has(design.layout) and design.is_consistent(hall) }
+  claim every design in result {
+    assess(hall, design.layout) is some(assessed) and identical(assessed, design)
+  }
+
   claim every layout in layouts {
     if assess(hall, layout) is some(design) {
       any kept in result { identical(kept, design) }
@@ -33,6 +37,13 @@ fn summarize(hall: Hall, shape: Shape, layouts: [Layout], designs: [Design]) -> 
     is_within(best.drive, hall.amplifier) and any design in designs { identical(design, best) }
   }
 
+  claim if result.best is some(best) { best.layout.shape == shape }
+  claim every design in designs {
+    if design.layout.shape == shape and is_within(design.drive, hall.amplifier) {
+      result.best is some(best) and is_as_good(best, design)
+    }
+  }
+
   compared = layouts.count(layout => layout.shape == shape)
   of_shape = designs.filter(design => design.layout.shape == shape)
   accepted = of_shape.count(design => hall.amplifier.can_supply(design.drive))
@@ -43,6 +54,10 @@ fn out_of_reach(designs: [Design], chosen: Design?) -> Design? {
   claim if result is some(missed) {
     (any design in designs { identical(design, missed) })
       and not (chosen is some(ours) and is_as_even(ours.coverage, missed.coverage))
+  }
+
+  claim every design in designs {
+    (result else chosen) is some(ideal) and is_as_even(ideal.coverage, design.coverage)
   }
 
   most_even = try designs.min_by(design => design.rank())
@@ -65,11 +80,16 @@ pub fn lay_out(hall: Hall, max_steps: Size) -> Plan {
 
   claim if result.chosen is some(chosen) { chosen.is_consistent(hall) }
 
+  // So it has the best current and the fewest turns for its layout, too.
+  claim if result.chosen is some(chosen) {
+    assess(hall, chosen.layout) is some(assessed) and identical(assessed, chosen)
+  }
+
   // If the amplifier can drive any layout that the search found, we get one that's at least as
-  // even.
+  // even. If it's no more even, it takes no more wire.
   claim every layout in compared_layouts(hall, max_steps) {
     if assess(hall, layout) is some(design) and is_within(design.drive, hall.amplifier) {
-      result.chosen is some(chosen) and is_as_even(chosen.coverage, design.coverage)
+      result.chosen is some(chosen) and is_as_good(chosen, design)
     }
   }
 
@@ -89,6 +109,29 @@ pub fn lay_out(hall: Hall, max_steps: Size) -> Plan {
   claim every summary in result.summaries {
     if summary.best is some(best) {
       is_within(best.drive, hall.amplifier) and best.is_consistent(hall)
+    }
+  }
+
+  // A shape's best has that shape, and no other of that shape that we could drive is better.
+  claim every summary in result.summaries {
+    if summary.best is some(best) { best.layout.shape == summary.shape }
+  }
+
+  claim every summary in result.summaries {
+    every layout in compared_layouts(hall, max_steps) {
+      if layout.shape == summary.shape
+          and assess(hall, layout) is some(design)
+          and is_within(design.drive, hall.amplifier) {
+        summary.best is some(best) and is_as_good(best, design)
+      }
+    }
+  }
+
+  // If a larger amplifier would give us a more even layout, we hear of it.
+  claim every layout in compared_layouts(hall, max_steps) {
+    if assess(hall, layout) is some(design) {
+      (result.out_of_reach else result.chosen) is some(ideal)
+        and is_as_even(ideal.coverage, design.coverage)
     }
   }
 
