@@ -76,7 +76,8 @@ a field meter.
   list of seats, from readings that include every weak one. The step that marks seats on the map
   leaves a `W` in each weak seat's cell, even a shared one.
 - Once the JSON is parsed, the step that reads forbidden areas keeps each one whole, and the step
-  that reads seats gives as many as were listed, with no two at the same place and height.
+  that reads seats gives as many as were listed, with no two at the same place and height. The step
+  that reads routes gives just the stretches from each listed point to the next.
 
 The proofs take the formulas for the field, the level, the current, the impedance and a turn's
 length as they're written. They don't cover the search, or how the report's text is put together.

@@ -58,7 +58,29 @@ fn read_point(room: Area, pair: Pair, path: Str) -> Point {
     else fail Mistake { path, reason: "is outside the room" }
 }
 
+spec fn joins(segment: Segment, from: Pair, to: Pair) -> Bool {
+  (segment.from.x == from.0.units and segment.from.y == from.1.units)
+    and (segment.to.x == to.0.units and segment.to.y == to.1.units)
+}
+
 fn read_routes(room: Area, routes: [List<Pair>]) -> List<Segment> {
+  // Wire is only permitted from one listed point to the next, and no such stretch is dropped.
+  claim if succeeds {
+    every segment in result {
+      any route in routes {
+        any at in 1..route.size { joins(segment, route[at - 1], route[at]) }
+      }
+    }
+  }
+
+  claim if succeeds {
+    every route in routes {
+      every at in 1..route.size {
+        any segment in result { joins(segment, route[at - 1], route[at]) }
+      }
+    }
+  }
+
   var segments = List<Segment>()
   for index, route in routes {
     if route.size < 2 {
