@@ -1,7 +1,8 @@
 import ./amplifier { Amplifier }
 import ./field { vertical_field }
+import ./geometry { Millimeters }
 import ./halls { hall_with, seat }
-import ./shapes { area, point, rectangle }
+import ./shapes { area, point, rectangle, segment }
 
 const plenty = 1_000_000
 
@@ -46,6 +47,37 @@ test "nothing is chosen if the amplifier can drive nothing" {
 test "a layout that's silent at every seat is rejected" {
   plan = lay_out(hall_with([seat(10_000, 3000), seat(10_000, 5000)]), plenty)
   expect plan.summaries[1].rejected == 1 and plan.out_of_reach is none
+}
+
+// Two aisles cross in the middle, where someone sits. Each place has a seat in all four quarters,
+// so a figure-eight along either aisle cancels out at the middle seat.
+fn quartered_hall(width: Millimeters, length: Millimeters, places: [Point]) -> Hall {
+  var hall = hall_with([seat(width / 2, length / 2)])
+  hall.room = area(0, 0, width, length)
+  hall.routes = rectangle(width, length).segments()
+    + [segment(width / 2, 0, width / 2, length), segment(0, length / 2, width, length / 2)]
+  for place in places {
+    for x in [place.x, width - place.x] {
+      for y in [place.y, length - place.y] { hall.seats.push(seat(x, y)) }
+    }
+  }
+
+  hall
+}
+
+test "of two layouts that each leave a seat with no signal, the one with less wire wins" {
+  var hall = quartered_hall(22_000, 16_000, [point(9000, 5000)])
+  hall.amplifier = Amplifier { amps: 2.0, volts: 30.0 }
+  chosen = chosen_for(hall)
+  expect (chosen.coverage.good, chosen.wire_length) == (4, 216_000)
+}
+
+test "no larger amplifier is suggested just to leave the same seat with no signal" {
+  var hall = quartered_hall(24_000, 22_000, [point(1000, 3000), point(7000, 8000)])
+  hall.amplifier = Amplifier { amps: 3.0, volts: 30.0 }
+  plan = lay_out(hall, plenty)
+  expect plan.chosen?.coverage.good == 8
+  expect plan.out_of_reach is none
 }
 
 test "the chosen current and turns give the seats the field that's counted" (
