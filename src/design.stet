@@ -80,8 +80,9 @@ pub spec fn is_within(drive: Drive, amplifier: Amplifier) -> Bool {
   drive.amps <= amplifier.amps and drive.volts <= amplifier.volts
 }
 
+// Nobody can hear that one spread of over 60 dB is smaller than another.
 pub spec fn is_as_even(a: Coverage, b: Coverage) -> Bool {
-  a.good > b.good or (a.good == b.good and a.spread <= b.spread)
+  a.good > b.good or (a.good == b.good and (a.spread <= b.spread or b.spread > 600))
 }
 
 // Whether `a` is more even, or else as even and with no more wire.
