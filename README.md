@@ -46,7 +46,7 @@ A seat is **good** if its vertical field is within 3 dB of 400 mA/m, and otherwi
 **too strong**. Each layout gets the current that makes the most seats good, and the fewest turns
 with which the amplifier can supply that at 1,600 Hz. If no number of turns will do, it's rejected.
 The **most even** layout has the most good seats, then the smallest spread from weakest to
-strongest, and then the least wire.
+strongest, and then the least wire. Spreads of over 60 dB count as equal.
 
 Up to about five routes each way, it compares every layout, in a few seconds. With more, it compares
 those with the fewest bends at junctions, and says so. `--effort N` looks further. At its most, 20,

@@ -10,6 +10,12 @@ pub const silence = -2000
 // A field's strength, where 0 is the standard field.
 pub type Level = Int where -10_000 <= it <= 10_000
 
+// Beyond 60 dB a field has all but canceled out, and the exact figure means nothing.
+pub const largest_useful_level = 600
+
+// From the weakest seat to the strongest. The largest stands for any that's over 60 dB.
+pub type Spread = Int where 0 <= it <= largest_useful_level + 1
+
 pub type Verdict = weak | good | too_strong
 
 // The result of feeding a layout with the current that suits it best.
@@ -18,7 +24,7 @@ pub data Coverage {
   weak: Size,
   good: Size,
   too_strong: Size,
-  spread: Int,  // from the weakest seat to the strongest
+  spread: Spread,
 }
 
 // A hearing aid responds alike to an upward field and a downward one.
@@ -92,7 +98,7 @@ pub spec fn is_count_of(coverage: Coverage, levels: [Level]) -> Bool {
 pub spec fn is_spread_of(spread: Int, levels: [Level]) -> Bool {
   levels.max() is some(strongest)
     and levels.min() is some(weakest)
-    and spread == strongest - weakest
+    and spread == min(strongest - weakest, 601)
 }
 
 // Whether no other current would make more seats good.
@@ -117,7 +123,7 @@ pub fn cover(levels: [Level]) -> Coverage? {
     }
   }
 
-  spread = (try levels.max()) - (try levels.min())
+  spread = min((try levels.max()) - (try levels.min()), largest_useful_level + 1)
   Coverage { gain, weak, good, too_strong, spread }
 }
 

@@ -1,7 +1,7 @@
 // Puts a plan into words.
 import unicode
 import ./amplifier { Amplifier }
-import ./coverage { verdict }
+import ./coverage { Spread, largest_useful_level, verdict }
 import ./design { Design, Reading }
 import ./figures { amps_text, need_text, volts_text }
 import ./floor_map
@@ -12,9 +12,6 @@ import ./plan { Plan, Summary }
 
 const points_per_line = 5
 
-// Beyond 60 dB a field has all but canceled out, and the exact figure means nothing.
-const largest_useful_level = 600
-
 fn place(point: Point) -> Text { "({meters(point.x)}, {meters(point.y)})" }
 
 // Rounds up, so that the wire isn't cut short.
@@ -24,7 +21,7 @@ fn length_text(millimeters: Int) -> Text {
 
 fn decibels(tenths: Int) -> Text { "{(F64(tenths) / 10.0).to_fixed(1)} dB" }
 
-fn spread_text(spread: Int) -> Text {
+fn spread_text(spread: Spread) -> Text {
   if spread > largest_useful_level { "over 60 dB" } else { decibels(spread) }
 }
 

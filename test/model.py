@@ -120,7 +120,7 @@ def layouts(hall):
 @dataclass
 class Design:
     good: int
-    spread: int  # in tenths of a decibel
+    spread: int  # in tenths of a decibel, or 601 for any that's over 60 dB
     drives: dict  # the amps and volts for each number of turns
 
     def unevenness(self):
@@ -145,4 +145,4 @@ def assess(hall, runs):
     ampere_turns = 10 ** (math.ceil(-(min(good) + max(good)) / 2) / 200)
     drives = {turns: (ampere_turns / turns, ampere_turns / turns * ohms)
               for turns, ohms in impedances(hall, runs).items()}
-    return Design(len(good), max(levels) - min(levels), drives)
+    return Design(len(good), min(max(levels) - min(levels), 601), drives)
