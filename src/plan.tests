@@ -17,6 +17,21 @@ test "a figure-eight wins when its crossing is in an aisle" {
   expect chosen_for(two_sided_hall()).layout.shape == :figure_eight
 }
 
+test "a route that's drawn as an 8 is laid as a figure-eight" {
+  var hall = hall_with([seat(5000, 2500), seat(15_000, 7500)])
+  hall.routes = [
+    segment(0, 0, 10_000, 0),
+    segment(10_000, 0, 10_000, 10_000),
+    segment(10_000, 10_000, 20_000, 10_000),
+    segment(20_000, 10_000, 20_000, 5000),
+    segment(20_000, 5000, 0, 5000),
+    segment(0, 5000, 0, 0),
+  ]
+  chosen = chosen_for(hall)
+  expect (chosen.layout.shape, chosen.coverage.good) == (:figure_eight, 2)
+  expect chosen.layout.circuit.segments() == hall.routes
+}
+
 test "the perimeter wins when someone sits over the crossing" {
   var hall = two_sided_hall()
   hall.seats.push(seat(10_000, 5000))
