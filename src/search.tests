@@ -102,6 +102,24 @@ fn is_ring(region: Int) -> Bool {
   corners == 4
 }
 
+fn touches(region: Int, x: Int, y: Int) -> Bool {
+  [x - 1, x].any(column => has_cell(region, column, y - 1) or has_cell(region, column, y))
+}
+
+// Two lobes make an 8 if they meet in just one place, which may be a point or a stretch. Either has
+// one more point than it has sides.
+fn meet_once(a: Int, b: Int) -> Bool {
+  var points = 0
+  for x in 0..=3 {
+    for y in 0..=3 {
+      if touches(a, x, y) and touches(b, x, y) { points += 1 }
+    }
+  }
+
+  sides = outline(b)
+  points == outline(a).count(side => sides.has(side)) + 1
+}
+
 // The regions that the wire goes around in one direction and in the other, the smaller number
 // first.
 fn lobes(circuit: Circuit) -> (Int, Int) {
@@ -126,7 +144,7 @@ fn expect_every_layout_once(blocked: [Point]) {
   var expected = rings.map(region => (0, region))
   for a in rings {
     for b in rings {
-      if a < b and (a & b) == 0 and is_ring(a | b) { expected.push((a, b)) }
+      if a < b and (a & b) == 0 and meet_once(a, b) { expected.push((a, b)) }
     }
   }
 

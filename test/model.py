@@ -96,6 +96,12 @@ def is_one_ring(runs):
     return len(visited) == len(runs)
 
 
+def meet_once(one, other):
+    """Whether two rings share just a point or a stretch, which has one more point than runs."""
+    points = {a for a, _ in one} & {a for a, _ in other}
+    return len(points) == len(set(one) & {(b, a) for a, b in other}) + 1
+
+
 def layouts(hall):
     """Gives each layout's shape and runs, by trying every set of the cells between the routes."""
     xs, ys = (in_millimeters(*sorted({a[axis] for a, b in hall["routes"] if a[axis] == b[axis]}))
@@ -113,7 +119,7 @@ def layouts(hall):
                 yield "perimeter", runs
 
     for one, other in itertools.combinations(rings, 2):
-        if not one & other and one | other in rings:
+        if not one & other and meet_once(rings[one], rings[other]):
             yield "figure-eight", rings[one] + [(b, a) for a, b in rings[other]]
 
 
