@@ -22,7 +22,7 @@
 ## Other rules
 - A perimeter is any ring along the routes, and needn't follow the walls or enclose every seat.
 - A figure-eight is a ring with one crossing inside it. The wire runs along the crossing twice, in
-  the same direction. Two lobes that only meet at a point aren't tried.
+  the same direction. Or it's two rings that meet at one corner, where the wire crosses itself.
 - The lead adds wire, resistance and inductance. It isn't routed, drawn or checked against the
   forbidden areas, since the file doesn't say where the amplifier stands.
 - The current puts 400 mA/m midway between the weakest and the strongest good seat. If two currents

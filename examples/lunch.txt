@@ -45,4 +45,4 @@ Seats that aren't good, against the standard 400 mA/m:
 The best of each shape that the amplifier can drive:
   Shape         Compared  Rejected  Good  Spread   Turns  Current  Voltage  Wire
   perimeter     13        4         43    12.2 dB  1      4.73 A   6.81 V   71.0 m
-  figure-eight  18        0         43    28.5 dB  1      2.85 A   7.60 V   107.0 m
+  figure-eight  20        0         43    28.5 dB  1      2.85 A   7.60 V   107.0 m

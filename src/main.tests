@@ -41,7 +41,7 @@ test "an amplifier that's too small gets no layout, and is told what one needs" 
       The best of each shape that the amplifier can drive:
         Shape         Compared  Rejected  Good  Spread  Turns  Current  Voltage  Wire
         perimeter     13        13
-        figure-eight  18        18
+        figure-eight  20        20
 
       A larger amplifier could drive a perimeter with 43 good seats
       and a spread of 12.2 dB. With 1 turn, it needs 4.74 A and 6.81 V.

@@ -30,6 +30,8 @@ fn Node.link_count(self) -> Int { @neighbors.count(neighbor => neighbor is not n
 // Whether a wire that arrives here has a choice of ways to go on.
 pub fn Node.is_junction(self) -> Bool { @link_count() > 2 }
 
+pub fn Node.is_crossroads(self) -> Bool { @link_count() == 4 }
+
 // The nodes are in order from south to north, and then from west to east.
 pub type Network { pub readonly nodes: List<Node> }
 

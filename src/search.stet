@@ -106,7 +106,7 @@ fn Round.add(edit self, shape: Shape, ring: [NodeId]) {
 }
 
 // Adds a figure-eight for each trail across the inside of a counterclockwise ring.
-fn Round.add_figure_eights(edit self, ring: [NodeId], bends: Int) {
+fn Round.add_crossings(edit self, ring: [NodeId], bends: Int) {
   var positions = Map<NodeId, Size>()
   for at, id in ring { positions[id] = at }
 
@@ -138,6 +138,24 @@ fn figure_eight_through(ring: [NodeId], from: Size, to: Size, crossing: [NodeId]
   ring[from..to] + home + ring[..from + 1].reversed() + ring[to + 1..].reversed() + home
 }
 
+// Adds a figure-eight for each lobe that meets a counterclockwise ring at just one of its corners.
+// The wire goes straight on there, around the lobe, and across itself to rejoin the ring. A lobe
+// passes no node before the ring's first, so it can't enclose the ring, and no pair comes twice.
+fn Round.add_lobes(edit self, ring: [NodeId], bends: Int) {
+  on_ring = Set.of(ring)
+  for at in 1..ring.size {
+    (id, node) = (ring[at], @network.nodes[ring[at]])
+    heading = heading_from(@network.nodes[ring[at - 1]].point, node.point)
+    turns_left = node.neighbor(heading.left) == ring[(at + 1) % ring.size]
+    if not (turns_left and node.is_crossroads()) { continue }
+
+    lobes = @trails(id, heading, bends, end => end < ring[0] or on_ring.has(end), end => end == id)
+    for lobe in lobes {
+      @add(:figure_eight, ring[..at] + lobe.nodes + ring[at + 1..])
+    }
+  }
+}
+
 // A ring's first node, in the network's order, is a south-west corner. Leaving that node eastward
 // and passing no earlier one finds each ring once, and counterclockwise.
 fn Round.add_all(edit self, shape: Shape, max_bends: Int) {
@@ -150,7 +168,10 @@ fn Round.add_all(edit self, shape: Shape, max_bends: Int) {
       ring = trail.nodes[..trail.nodes.size - 1]
       match shape {
         :perimeter => @add(shape, ring)
-        :figure_eight => @add_figure_eights(ring, trail.bends_left)
+        :figure_eight => {
+          @add_crossings(ring, trail.bends_left)
+          @add_lobes(ring, trail.bends_left)
+        }
       }
     }
   }
