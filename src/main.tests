@@ -77,6 +77,22 @@ test "forbidden areas that cut every circuit leave no layout" with scenarios {
   })
 }
 
+test "permitting a fine grid as well doesn't lose the loop around the hall" with scenarios {
+  with_tool(() => {
+    var routes: Text = `"routes": [`
+    for quarters in 1..72 {
+      at = F64(quarters) / 4.0
+      routes += "[[{at}, 0], [{at}, 12]],"
+      if at < 12.0 { routes += "[[0, {at}], [18, {at}]]," }
+    }
+
+    // Without the grid, 43 of the 44 seats are good.
+    printed = run_changed(`"routes": [`, routes).stdout
+    counts = printed.lines()[5]
+    expect counts.contains(" 43 good") or counts.contains(" 44 good")
+  })
+}
+
 test "a bad file or option exits with 2" with scenarios {
   with_tool(() => {
     expect run_command("x")

@@ -1,6 +1,6 @@
 import ./amplifier { Amplifier }
 import ./field { vertical_field }
-import ./geometry { Millimeters }
+import ./geometry { Millimeters, Segment }
 import ./halls { hall_with, seat }
 import ./shapes { area, point, rectangle, segment }
 
@@ -62,6 +62,28 @@ test "nothing is chosen if the amplifier can drive nothing" {
 test "a layout that's silent at every seat is rejected" {
   plan = lay_out(hall_with([seat(10_000, 3000), seat(10_000, 5000)]), plenty)
   expect plan.summaries[1].rejected == 1 and plan.out_of_reach is none
+}
+
+fn ring_around(x: Int, y: Int, half_width: Int, half_length: Int) -> List<Segment> {
+  (west, east, south, north) = (x - half_width, x + half_width, y - half_length, y + half_length)
+  [
+    segment(west, south, east, south),
+    segment(east, south, east, north),
+    segment(east, north, west, north),
+    segment(west, north, west, south),
+  ]
+}
+
+test "a hall with many pillars, and a way past either side of each, still gets a loop" {
+  var hall = Hall { ..two_sided_hall(), routes: ring_around(10_000, 5000, 9000, 4000) }
+  for x in 3000..=17_000 by 2000 {
+    for y in [1000, 9000] {
+      hall.forbidden.push(area(x - 200, y - 200, x + 200, y + 200))
+      hall.routes += ring_around(x, y, 300, 300)
+    }
+  }
+
+  expect lay_out(hall, plenty).chosen?.coverage.good == 4
 }
 
 // Two aisles cross in the middle, where someone sits. Each place has a seat in all four quarters,
