@@ -137,10 +137,24 @@ fn lobes(circuit: Circuit) -> (Int, Int) {
   (min(counterclockwise, clockwise), max(counterclockwise, clockwise))
 }
 
-fn expect_every_layout_once(blocked: [Point]) {
-  rings = List
+fn picked_sides(picks: [u8]) -> List<Point> {
+  // A checkerboard's outline has all of the inner sides, and the whole grid's has the outer ones.
+  sides = outline(0b010_101_010) + outline(511)
+  picks.map(pick => sides[Int(pick) % sides.size])
+}
+
+fn grid_without(blocked: [Point]) -> Network {
+  Network(grid(3, 3), blocked.map(spot => area(spot.x, spot.y, spot.x, spot.y)))
+}
+
+fn rings_without(blocked: [Point]) -> List<Int> {
+  List
     .filled_by(512, region => region)
     .filter(region => is_ring(region) and not outline(region).any(side => blocked.has(side)))
+}
+
+fn expect_every_layout_once(blocked: [Point]) {
+  rings = rings_without(blocked)
   var expected = rings.map(region => (0, region))
   for a in rings {
     for b in rings {
@@ -148,8 +162,7 @@ fn expect_every_layout_once(blocked: [Point]) {
     }
   }
 
-  forbidden = blocked.map(spot => area(spot.x, spot.y, spot.x, spot.y))
-  found = find_layouts(Network(grid(3, 3), forbidden), plenty)
+  found = find_layouts(grid_without(blocked), plenty)
   expect found.is_complete
   expect found.layouts.map(layout => lobes(layout.circuit)).sorted() == expected.sorted()
   for layout in found.layouts {
@@ -160,7 +173,45 @@ fn expect_every_layout_once(blocked: [Point]) {
 test "every layout of an open grid is found once" { expect_every_layout_once([]) }
 
 test "every layout that avoids the forbidden spots is found once" (picks: List<u8>) {
-  // A checkerboard's outline has all of the inner sides, and the whole grid's has the outer ones.
-  sides = outline(0b010_101_010) + outline(511)
-  expect_every_layout_once(picks.map(pick => sides[Int(pick) % sides.size]))
+  expect_every_layout_once(picked_sides(picks))
+}
+
+fn meet_in_a_line(a: Int, b: Int) -> Bool {
+  sides = outline(a).filter(side => outline(b).has(side))
+  sides.all(side => side.x == sides[0].x) or sides.all(side => side.y == sides[0].y)
+}
+
+fn expect_outermost_layouts(blocked: [Point], max_steps: Size) {
+  network = grid_without(blocked)
+  found = find_layouts(network, max_steps).layouts.map(layout => lobes(layout.circuit))
+  rings = rings_without(blocked)
+  for outer in rings {
+    if rings.any(other => other != outer and (other & outer) == outer) { continue }
+    expect found.has((0, outer))
+    for a in rings {
+      b = outer & ~a
+      if a < b and (a | b) == outer and rings.has(b) and meet_in_a_line(a, b) {
+        expect found.has((a, b))
+      }
+    }
+  }
+
+  // It finds nothing twice, and nothing that a whole search wouldn't.
+  all = find_layouts(network, plenty).layouts.map(layout => lobes(layout.circuit))
+  expect Set.of(found).size == found.size and Set.of(all).has_all(Set.of(found))
+}
+
+test "a search of any length has each outermost ring, alone and with each straight crossing" (
+  picks: List<u8>,
+  max_steps: u8,
+) {
+  expect_outermost_layouts(picked_sides(picks), 10 * Int(max_steps))
+}
+
+test "rings that only a bent route joins are each outermost" {
+  middle = outline(0b000_010_000)
+  expect_outermost_layouts(
+    middle + [point(1000, 500), point(500, 1000), point(3000, 1500), point(1500, 3000)],
+    0,
+  )
 }
