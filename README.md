@@ -49,8 +49,9 @@ The **most even** layout has the most good seats, then the smallest spread from 
 strongest, and then the least wire. Spreads of over 60 dB count as equal.
 
 Up to about five routes each way, it compares every layout, in a few seconds. With more, it compares
-those with the fewest bends at junctions, and says so. `--effort N` looks further. At its most, 20,
-that can take a minute and 4 GB of memory.
+the outermost ring, alone and with each straight crossing, and the layouts with the fewest bends at
+junctions, and says so. A few well-chosen routes can then do better than a fine grid. `--effort N`
+looks further. At its most, 20, that can take a minute and 4 GB of memory.
 
 The field is that of a wire in free space. Steel in a floor weakens it, so check the laid loop with
 a field meter.

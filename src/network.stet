@@ -83,3 +83,49 @@ fn Network.remove_dead_end(edit self, end: NodeId) {
     id = next
   }
 }
+
+// Returns the rings around the outside of each group of joined routes. Each goes counterclockwise
+// from its first node.
+pub fn Network.outermost_rings(self) -> List<List<NodeId>> {
+  var rings = List<List<NodeId>>()
+  for start in 0..@nodes.size {
+    if @walk_outside(start) is some(walk) { rings.append(rings_in(walk)) }
+  }
+
+  rings
+}
+
+// Goes from a group's first node back to it, keeping the outside on the right. Returns none if
+// `start` isn't the first of a group.
+fn Network.walk_outside(self, start: NodeId) -> List<NodeId>? {
+  if @nodes[start].link_count() == 0 { return none }
+
+  var walk: List<NodeId> = [start], id = start, heading = Heading.south
+  loop {
+    ways = [heading.left.back, heading, heading.left]
+    heading = ways.first_where(way => @nodes[id].neighbor(way) is not none)
+      else panic("there are no dead ends")
+    id = @nodes[id].neighbor(heading) else panic("the link goes that way")
+    if id < start { return none }
+    walk.push(id)
+    if id == start and heading == :south { return walk }
+  }
+}
+
+// Splits a closed walk wherever it meets itself, and leaves out what only goes there and back.
+fn rings_in(walk: [NodeId]) -> List<List<NodeId>> {
+  var rings = List<List<NodeId>>(), path = List<NodeId>(), passed = Set<NodeId>()
+  for id in walk {
+    if passed.has(id) {
+      at = path.find_last_where(earlier => earlier == id) else panic("a walk doesn't cross itself")
+      ring = path.split_off(at)
+      first = ring.find_min_by(node => node) else panic("the ring has this node")
+      if ring.size > 2 { rings.push(ring[first..] + ring[..first]) }
+    }
+
+    passed.add(id)
+    path.push(id)
+  }
+
+  rings
+}

@@ -144,18 +144,16 @@ pub fn write(hall: Hall, plan: Plan, lists_all_seats: Bool) -> Text {
     design_sections(hall, design, lists_all_seats)
   } else if has_layouts {
     ["No layout: the amplifier can't drive any of those that were compared.\n"]
-  } else if plan.is_complete {
-    ["No layout: the routes make no closed circuit that avoids the forbidden areas.\n"]
   } else {
-    ["No layout: the search ended before it found a closed circuit.\n"]
+    ["No layout: the routes make no closed circuit that avoids the forbidden areas.\n"]
   }
 
   if has_layouts { sections.push(comparison(plan, hall.amplifier)) }
   if plan.out_of_reach is some(design) { sections.push(near_miss(design)) }
   if not plan.is_complete {
     sections.push(
-      "With so many routes, only the layouts with the fewest bends were compared.\n"
-        + "To look further, list fewer routes or raise --effort.\n"
+      "With so many routes, only the outermost layouts and those with the fewest bends\n"
+        + "were compared. To look further, list fewer routes or raise --effort.\n"
     )
   }
 

@@ -12,11 +12,10 @@ test "a wire's length is rounded up" {
 
 test "a search that was cut short isn't reported as a hall with no circuit" {
   hall = hall_with([seat(5000, 5000)])
-  expect write(hall, lay_out(hall, 1), false) == """
-    No layout: the search ended before it found a closed circuit.
-
-    With so many routes, only the layouts with the fewest bends were compared.
-    To look further, list fewer routes or raise --effort.
-
-    """
+  report = write(hall, lay_out(hall, 1), false)
+  expect report.starts_with("Most even layout: perimeter\n")
+  expect report.ends_with(
+    "\n\nWith so many routes, only the outermost layouts and those with the fewest bends\n"
+      + "were compared. To look further, list fewer routes or raise --effort.\n"
+  )
 }

@@ -34,6 +34,10 @@ type Round {
   reached_bend_limit: Bool = false,
 }
 
+fn Round.new(network: Network, max_steps: Int) -> Round {
+  Round { network, steps_left: max_steps, is_on_trail: List.filled(network.nodes.size, false) }
+}
+
 fn Round.spend(edit self, steps: Size) {
   if steps > @steps_left { fail OutOfSteps {} }
   @steps_left -= steps
@@ -156,6 +160,16 @@ fn Round.add_lobes(edit self, ring: [NodeId], bends: Int) {
   }
 }
 
+fn Round.add_on_ring(edit self, shape: Shape, ring: [NodeId], bends: Int) {
+  match shape {
+    :perimeter => @add(shape, ring)
+    :figure_eight => {
+      @add_crossings(ring, bends)
+      @add_lobes(ring, bends)
+    }
+  }
+}
+
 // A ring's first node, in the network's order, is a south-west corner. Leaving that node eastward
 // and passing no earlier one finds each ring once, and counterclockwise.
 fn Round.add_all(edit self, shape: Shape, max_bends: Int) {
@@ -165,14 +179,7 @@ fn Round.add_all(edit self, shape: Shape, max_bends: Int) {
 
     bends = if corner.is_junction() { max_bends - 1 } else { max_bends }
     for trail in @trails(start, :east, bends, id => id <= start, id => id == start) {
-      ring = trail.nodes[..trail.nodes.size - 1]
-      match shape {
-        :perimeter => @add(shape, ring)
-        :figure_eight => {
-          @add_crossings(ring, trail.bends_left)
-          @add_lobes(ring, trail.bends_left)
-        }
-      }
+      @add_on_ring(shape, trail.nodes[..trail.nodes.size - 1], trail.bends_left)
     }
   }
 }
@@ -181,8 +188,7 @@ fn Round.add_all(edit self, shape: Shape, max_bends: Int) {
 fn find_shape(network: Network, shape: Shape, max_steps: Size) -> Found {
   var layouts = List<Layout>(), max_bends = 0
   loop {
-    is_on_trail = List.filled(network.nodes.size, false)
-    var round = Round { network, steps_left: max_steps, is_on_trail }
+    var round = Round(network, max_steps)
     round.add_all(shape, max_bends) catch OutOfSteps(_) {
       return Found { layouts, is_complete: false }
     }
@@ -193,13 +199,31 @@ fn find_shape(network: Network, shape: Shape, max_steps: Size) -> Found {
   }
 }
 
+// The hall's own perimeter bends at every door and pillar, so the rounds may never get to it. Its
+// crossings here don't bend at junctions, which leaves too few of them to need a limit.
+fn outermost_layouts(network: Network, shape: Shape) -> List<Layout> {
+  var round = Round(network, Int.max_value())
+  for ring in network.outermost_rings() {
+    round.add_on_ring(shape, ring, 0) catch OutOfSteps(_) { panic("this round has no limit") }
+  }
+
+  take round.layouts
+}
+
 // Each shape has its own steps, or the far more numerous figure-eights would crowd out the
 // perimeters.
 pub fn find_layouts(network: Network, max_steps: Size) -> Found {
   var all = Found { layouts: [], is_complete: true }
   for shape in Shape.all {
-    found = find_shape(network, shape, max_steps)
-    all.is_complete = all.is_complete and found.is_complete
+    var found = find_shape(network, shape, max_steps)
+    if not found.is_complete {
+      all.is_complete = false
+      outermost = outermost_layouts(network, shape)
+      paths = Set.of(outermost.map(layout => layout.circuit.corners))
+      found.layouts.retain(layout => not paths.has(layout.circuit.corners))
+      all.layouts.append(outermost)
+    }
+
     all.layouts.append(take found.layouts)
   }
 
