@@ -63,6 +63,11 @@ test "too many figure-eights don't stop the perimeters from being compared" {
   expect found.layouts.count(layout => layout.shape == :perimeter) == 213
 }
 
+test "one kind of figure-eight doesn't use up the other's steps" {
+  // The rings with a crossing take 34,000 steps, and their lobes would add 5,000.
+  expect find_layouts(Network(grid(3, 3), []), 35_000).is_complete
+}
+
 // The model below works on a grid of three by three cells, and thinks of a layout as the cells that
 // it encloses. A region has a bit for each cell.
 
