@@ -2,7 +2,8 @@
 //
 // A handful of routes allow thousands, and a fine grid more than could ever be listed. So the
 // search goes in rounds, each of which lets a layout bend at one more junction. It ends when that
-// limit no longer holds anything back, or when a round takes too many steps.
+// limit no longer holds anything back, or when a round takes too many steps. In that case it adds
+// the layouts on the outermost rings.
 import ./circuit { Circuit }
 import ./geometry { Point }
 import ./network { Heading, Network, NodeId, heading_from }
@@ -17,6 +18,9 @@ pub data Layout { shape: Shape, circuit: Frozen<Circuit> }
 
 // If it isn't complete, the routes may allow layouts that bend at more junctions than these.
 pub data Found { layouts: List<Layout>, is_complete: Bool }
+
+// A ring is laid plain, as a perimeter, or made into a figure-eight in one of two ways.
+type Kind = plain | with_crossing | with_lobe
 
 type OutOfSteps {}
 
@@ -160,36 +164,34 @@ fn Round.add_lobes(edit self, ring: [NodeId], bends: Int) {
   }
 }
 
-fn Round.add_on_ring(edit self, shape: Shape, ring: [NodeId], bends: Int) {
-  match shape {
-    :perimeter => @add(shape, ring)
-    :figure_eight => {
-      @add_crossings(ring, bends)
-      @add_lobes(ring, bends)
-    }
+fn Round.add_on_ring(edit self, kind: Kind, ring: [NodeId], bends: Int) {
+  match kind {
+    :plain => @add(:perimeter, ring)
+    :with_crossing => @add_crossings(ring, bends)
+    :with_lobe => @add_lobes(ring, bends)
   }
 }
 
 // A ring's first node, in the network's order, is a south-west corner. Leaving that node eastward
 // and passing no earlier one finds each ring once, and counterclockwise.
-fn Round.add_all(edit self, shape: Shape, max_bends: Int) {
+fn Round.add_all(edit self, kind: Kind, max_bends: Int) {
   for start in 0..@network.nodes.size {
     corner = @network.nodes[start]
     if corner.neighbor(:north) is none { continue }
 
     bends = if corner.is_junction() { max_bends - 1 } else { max_bends }
     for trail in @trails(start, :east, bends, id => id <= start, id => id == start) {
-      @add_on_ring(shape, trail.nodes[..trail.nodes.size - 1], trail.bends_left)
+      @add_on_ring(kind, trail.nodes[..trail.nodes.size - 1], trail.bends_left)
     }
   }
 }
 
 // Returns the layouts of the last round that took no more than `max_steps`.
-fn find_shape(network: Network, shape: Shape, max_steps: Size) -> Found {
+fn find_kind(network: Network, kind: Kind, max_steps: Size) -> Found {
   var layouts = List<Layout>(), max_bends = 0
   loop {
     var round = Round(network, max_steps)
-    round.add_all(shape, max_bends) catch OutOfSteps(_) {
+    round.add_all(kind, max_bends) catch OutOfSteps(_) {
       return Found { layouts, is_complete: false }
     }
 
@@ -201,24 +203,23 @@ fn find_shape(network: Network, shape: Shape, max_steps: Size) -> Found {
 
 // The hall's own perimeter bends at every door and pillar, so the rounds may never get to it. Its
 // crossings here don't bend at junctions, which leaves too few of them to need a limit.
-fn outermost_layouts(network: Network, shape: Shape) -> List<Layout> {
+fn outermost_layouts(network: Network, kind: Kind) -> List<Layout> {
   var round = Round(network, Int.max_value())
   for ring in network.outermost_rings() {
-    round.add_on_ring(shape, ring, 0) catch OutOfSteps(_) { panic("this round has no limit") }
+    round.add_on_ring(kind, ring, 0) catch OutOfSteps(_) { panic("this round has no limit") }
   }
 
   take round.layouts
 }
 
-// Each shape has its own steps, or the far more numerous figure-eights would crowd out the
-// perimeters.
+// Each kind has its own steps, or the most numerous would crowd out the others.
 pub fn find_layouts(network: Network, max_steps: Size) -> Found {
   var all = Found { layouts: [], is_complete: true }
-  for shape in Shape.all {
-    var found = find_shape(network, shape, max_steps)
+  for kind in Kind.all {
+    var found = find_kind(network, kind, max_steps)
     if not found.is_complete {
       all.is_complete = false
-      outermost = outermost_layouts(network, shape)
+      outermost = outermost_layouts(network, kind)
       paths = Set.of(outermost.map(layout => layout.circuit.corners))
       found.layouts.retain(layout => not paths.has(layout.circuit.corners))
       all.layouts.append(outermost)
