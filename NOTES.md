@@ -1,6 +1,19 @@
 # Notes
 
 ## Open questions about the spec
+- **May the current be turned down to suit the amplifier?** Not today. A layout "needs" the current
+  that puts 400 mA/m in the middle of its good seats. So a 4.5 A amplifier is refused a loop that
+  wants 4.74 A, even if every seat would still be good at 4.5 A. Allowing it would spare some
+  committees a larger amplifier, and leave their weakest seats less margin for steel in the floor.
+- **Does the floor away from the seats matter?** Not today. Only listed seats are judged, so the
+  loop may leave out a dance floor, or be much too strong there. For now, list dancers as seats.
+- **Is a weak seat worse than one that's too strong?** Not today. They count alike, and a tie
+  between currents goes to the smaller. Ranking by the fewest weak seats would let more people hear.
+- **Must the lead avoid the forbidden areas?** It isn't routed, drawn or checked, and its length is
+  taken as given, wherever the loop lies. To do more, the file would have to place the amplifier.
+- **Do two rings that don't touch make a figure-eight?** Not today, even with a route between them,
+  so the seats in one may all be weak. A twisted pair could join them. For now, permit two routes
+  between them.
 - **What is "most even"?** The layout that gets the most seats within 3 dB of the standard field.
   Among those, it's the one with the smallest spread from its weakest seat to its strongest. By
   spread alone, one hopeless seat would choose the layout for everyone else.
@@ -17,18 +30,20 @@
 3. We're never told to use a layout that needs more current or voltage than our amplifier has.
 4. Every seat is counted once, as weak, good or too strong, and no weak seat is hidden from us.
 5. No layout that was compared, and that our amplifier can drive, is more even than the one we get.
-6. The level given for a seat is what the printed wire, turns and current make there.
+6. The level given for a seat is what the printed wire, turns and current make there, to within
+   0.1 dB.
 
 ## Other rules
 - A perimeter is any ring along the routes, and needn't follow the walls or enclose every seat.
 - A figure-eight is a ring with one crossing inside it. The wire runs along the crossing twice, in
   the same direction. Or it's two rings that meet at one corner, where the wire crosses itself.
-- The lead adds wire, resistance and inductance. It isn't routed, drawn or checked against the
-  forbidden areas, since the file doesn't say where the amplifier stands.
+- The lead adds wire, resistance and inductance. Turns are taken to lie in the same place, which
+  overstates the voltage for several of them.
 - The current puts 400 mA/m midway between the weakest and the strongest good seat. If two currents
-  serve equally many seats, the smaller is used. It's never turned down to suit the amplifier.
-- Levels are rounded to 0.1 dB before they're judged, so -3.0 dB and +3.0 dB are good. One below
-  -60 dB prints as "no signal". A layout with no field at any seat counts as rejected.
+  serve equally many seats, the smaller is used.
+- Levels are rounded to 0.1 dB before they're judged, so -3.0 dB and +3.0 dB are good. They're
+  for the current before it's rounded. One below -60 dB prints as "no signal".
+- A layout with no field at any seat counts as rejected.
 - A current or a voltage is printed with two places, or more if that would put it over a rating or
   over half a percent out. A current is never rounded up to one that needs too much voltage.
 - If a rejected layout is more even than the chosen one, the report says what it would need,

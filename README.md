@@ -10,7 +10,8 @@ drive, with its turns, current, voltage and wire length, and a map of the weak s
 
 [examples/lunch.txt](examples/lunch.txt) is what that prints. `--all-seats` lists every seat's
 level. With no file, it reads standard input. It exits with 0 if it prints a layout, even one with
-weak seats, 1 if there's none, 2 for a bad file or option, and 3 if its output was lost.
+weak seats, 1 if there's none, 2 for a bad file or option, and 3 if its output was lost. A closed
+pipe ends it with 141.
 
 ## Describing a hall
 ```json
@@ -51,7 +52,8 @@ strongest, and then the least wire. Spreads of over 60 dB count as equal.
 Up to about five routes each way, it compares every layout, in a few seconds. With more, it compares
 the outermost ring, alone and with each straight crossing, and the layouts with the fewest bends at
 junctions, and says so. A few well-chosen routes can then do better than a fine grid. `--effort N`
-looks further. At its most, 20, that can take a minute and 4 GB of memory.
+looks further. At its most, 20, that can take a minute and 4 GB of memory. A route with thousands of
+corners can take minutes at any effort, so follow a curved wall in steps of 10 cm or more.
 
 The field is that of a wire in free space. Steel in a floor weakens it, so check the laid loop with
 a field meter.
@@ -96,7 +98,8 @@ program would stop without printing a layout.
 - The field, against a textbook formula and two other ways of summing it.
 - The resistance, inductance and voltage, against handbook formulas and a sum of small steps.
 - That the search finds every layout once, against brute-force models, for up to four routes each
-  way.
+  way. One of them checks that a search that's cut short still has the outermost rings.
+- How many layouts are counted as rejected, and the exit codes.
 - The rest of reading the file, and printing the report and the map.
 
 A separate checker, [test/random_halls.py](test/random_halls.py), reads the reports for 600 random
