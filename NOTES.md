@@ -30,8 +30,8 @@
 3. We're never told to use a layout that needs more current or voltage than our amplifier has.
 4. Every seat is counted once, as weak, good or too strong, and no weak seat is hidden from us.
 5. No layout that was compared, and that our amplifier can drive, is more even than the one we get.
-6. The level given for a seat is what the printed wire, turns and current make there, to within
-   0.1 dB.
+6. The level and the verdict given for a seat are what the printed wire, turns and current make
+   there.
 
 ## Other rules
 - A perimeter is any ring along the routes, and needn't follow the walls or enclose every seat.

@@ -5,6 +5,7 @@ import ./coverage {
   Coverage, Level, cover, has_best_gain, is_count_of, is_spread_of, level_of, silence,
 }
 import ./field { vertical_field }
+import ./figures { amps_text }
 import ./hall { Hall, Seat }
 import ./impedance { Turns }
 import ./search { Layout }
@@ -105,6 +106,11 @@ pub fn choose(designs: [Design], amplifier: Amplifier) -> Design? {
   designs.filter(design => amplifier.can_supply(design.drive)).min_by(design => design.rank())
 }
 
+// What the design's wire and turns would make at a seat, with this current.
+spec fn Design.level_at(self, seat: Seat, amps: F64) -> Int {
+  level_of(vertical_field(@layout.circuit.segments(), seat.ear) * amps * F64(@drive.turns))
+}
+
 // A seat's level at the design's current.
 pub data Reading { seat: Seat, level: Int }
 
@@ -114,6 +120,12 @@ pub fn Design.readings(self, hall: Hall) -> List<Reading> {
   claim every reading in result {
     reading.level
       == level_of(vertical_field(@layout.circuit.segments(), reading.seat.ear)) + @coverage.gain
+  }
+
+  // Each level is what the wire, the turns and the current make, as they're printed.
+  claim if is_within(@drive, hall.amplifier) {
+    amps_text(@drive, hall.amplifier).to_float() is some(amps)
+      and every reading in result { reading.level == @level_at(reading.seat, amps) }
   }
 
   // These are the levels that were counted.

@@ -7,6 +7,8 @@ import itertools
 import math
 from dataclasses import dataclass
 
+SILENCE = -2000
+
 
 def in_meters(*millimeters):
     return [value / 1000 for value in millimeters]
@@ -51,6 +53,15 @@ def run_field(run, x, y, height):
 def field(runs, seat):
     (x, y), height = seat["at"], seat["height"]
     return sum(run_field(run, x, y, height) for run in runs)
+
+
+def level_of(strength):
+    """A field in tenths of a decibel from 400 mA/m."""
+    return round(200 * math.log10(max(abs(strength) / 0.4, 10 ** (SILENCE / 200))))
+
+
+def verdict_of(level):
+    return "weak" if level < -30 else "too strong" if level > 30 else "good"
 
 
 @functools.lru_cache(maxsize=10_000)
@@ -128,6 +139,10 @@ class Design:
     good: int
     spread: int  # in tenths of a decibel, or 601 for any that's over 60 dB
     drives: dict  # the amps and volts for each number of turns
+    fields: list  # at each seat, for one ampere in one turn
+
+    def verdicts(self, ampere_turns):
+        return [verdict_of(level_of(each * ampere_turns)) for each in self.fields]
 
     def unevenness(self):
         return -self.good, self.spread
@@ -140,15 +155,14 @@ class Design:
 
 def assess(hall, runs):
     """Tries each seat as the weakest good one. None if no seat has any field."""
-    silence = -2000
-    strengths = [max(abs(field(runs, seat)) / 0.4, 10 ** (silence / 200)) for seat in hall["seats"]]
-    levels = [round(200 * math.log10(strength)) for strength in strengths]
+    fields = [field(runs, seat) for seat in hall["seats"]]
+    levels = [level_of(each) for each in fields]
     groups = [[level for level in levels if low <= level <= low + 60]
-              for low in levels if low > silence]
+              for low in levels if low > SILENCE]
     if not groups:
         return None
     good = max(groups, key=lambda group: (len(group), min(group)))
     ampere_turns = 10 ** (math.ceil(-(min(good) + max(good)) / 2) / 200)
     drives = {turns: (ampere_turns / turns, ampere_turns / turns * ohms)
               for turns, ohms in impedances(hall, runs).items()}
-    return Design(len(good), min(max(levels) - min(levels), 601), drives)
+    return Design(len(good), min(max(levels) - min(levels), 601), drives, fields)

@@ -9,7 +9,8 @@ import re
 import subprocess
 from decimal import Decimal
 
-from model import assess, field, impedances, in_meters, in_millimeters, is_permitted, layouts
+from model import (assess, field, impedances, in_meters, in_millimeters, is_permitted, layouts,
+                   level_of, verdict_of)
 
 SHAPES = ("perimeter", "figure-eight")
 NO_CIRCUIT = "No layout: the routes make no closed circuit that avoids the forbidden areas."
@@ -87,6 +88,21 @@ def rounding_of(figure):
     return 0.005 * min(figure / 0.995, 1)
 
 
+def current_text(design, turns, amplifier):
+    """The nearest figure, with the fewest places that keep the ratings and each seat's verdict."""
+    amps, volts = design.drives[turns]
+    for places in range(2, 20):
+        shown = round(amps, places)
+        if (abs(shown - amps) <= 0.005 * amps
+                and shown <= amplifier["amps"] and volts * shown / amps <= amplifier["volts"]
+                and design.verdicts(shown * turns) == design.verdicts(amps * turns)):
+            return f"{shown:.{places}f} A"
+
+
+def level_text(level):
+    return "no signal" if level < -600 else f"{level / 10:+} dB" if level else "0.0 dB"
+
+
 def check_path(hall, runs):
     assert runs[0][0] == runs[-1][1], "the circuit isn't closed"
     for a, b in runs:
@@ -125,16 +141,9 @@ def check_seats(hall, runs, amps, turns, report):
     listed = [(name, (float(x), float(y))) for name, x, y, _, _ in rows]
     assert listed == [(seat["name"], tuple(seat["at"])) for seat in hall["seats"]]
 
-    # The level is rounded, and so is the current, by at most 0.005 A and at most half a percent.
-    rounding = 0.05 - 20 * math.log10(1 - 0.005 / max(amps, 1))
     for seat, (*_, printed, verdict) in zip(hall["seats"], rows):
-        strength = abs(field(runs, seat)) * amps * turns / 0.4
-        if printed == "no signal":
-            assert strength < 0.001 and verdict == "weak"
-            continue
-        level = float(printed.split()[0])
-        assert abs(level - 20 * math.log10(strength)) <= rounding, seat
-        assert verdict == ("weak" if level < -3 else "too strong" if level > 3 else "good")
+        level = level_of(field(runs, seat) * amps * turns)
+        assert (printed, verdict) == (level_text(level), verdict_of(level)), seat
 
     verdicts = [verdict for *_, verdict in rows]
     counts = ", ".join(f"{verdicts.count(name)} {name}" for name in ("weak", "good", "too strong"))
@@ -165,6 +174,7 @@ def check_layout(hall, report, most_even):
     design = assess(hall, runs)
     assert design.unevenness() == most_even.unevenness(), "a more even layout could be driven"
     assert turns == design.fewest_turns(hall["amplifier"])
+    assert f"Current  {current_text(design, turns, hall['amplifier'])} (" in report
     assert f"Spread   {spread_text(design)} from" in report
     for printed, exact in zip((amps, volts), design.drives[turns]):
         assert abs(printed - exact) <= rounding_of(printed)
@@ -190,6 +200,11 @@ def check_comparison(hall, report, shape, designs):
     assert row[2:4] == ([str(best.good), spread_text(best)] if best else [])
     for printed, rating in zip(row[5:7], ("amps", "volts")):
         assert float(printed.split()[0]) <= hall["amplifier"][rating]
+    if best:
+        turns = int(row[4])
+        assert row[5] in [current_text(design, turns, hall["amplifier"]) for design in accepted
+                          if design.unevenness() == best.unevenness()
+                          and design.fewest_turns(hall["amplifier"]) == turns]
 
 
 def check_advice(report, designs, ours):
