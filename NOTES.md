@@ -41,11 +41,14 @@
   overstates the voltage for several of them.
 - The current puts 400 mA/m midway between the weakest and the strongest good seat. If two currents
   serve equally many seats, the smaller is used.
-- Levels are rounded to 0.1 dB before they're judged, so -3.0 dB and +3.0 dB are good. They're
-  for the current before it's rounded. One below -60 dB prints as "no signal".
+- Levels are rounded to 0.1 dB before they're judged, so -3.0 dB and +3.0 dB are good. One below
+  -60 dB prints as "no signal".
+- A listed level is for the printed current. The counts, the spread, the voltage and the ranking are
+  for the current before it's rounded, so the spread can be 0.1 dB from that of the listed levels.
 - A layout with no field at any seat counts as rejected.
 - A current or a voltage is printed with two places, or more if that would put it over a rating or
-  over half a percent out. A current is never rounded up to one that needs too much voltage.
+  over half a percent out. A layout's current also gets more if fewer would need too much voltage,
+  or change any seat's verdict. It's rounded to the nearest, with the fewest places that will do.
 - If a rejected layout is more even than the chosen one, the report says what it would need,
   rounded up.
 - Seats that aren't good are listed weakest first. A map cell with several seats shows weak before

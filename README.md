@@ -49,6 +49,9 @@ with which the amplifier can supply that at 1,600 Hz. If no number of turns will
 The **most even** layout has the most good seats, then the smallest spread from weakest to
 strongest, and then the least wire. Spreads of over 60 dB count as equal.
 
+The listed levels are for the current as it's printed. It has more than two places where fewer
+would change a seat's verdict.
+
 Up to about five routes each way, it compares every layout, in a few seconds. With more, it compares
 the outermost ring, alone and with each straight crossing, and the layouts with the fewest bends at
 junctions, and says so. A few well-chosen routes can then do better than a fine grid. `--effort N`
@@ -70,7 +73,8 @@ a field meter.
 - No other current, in steps of 0.1 dB, makes more of a layout's seats good. That leaves out seats
   with no field at all.
 - The chosen layout's current, voltage, wire length, counts and spread are worked out from its own
-  circuit, and so is each seat's level, for the same current.
+  circuit, for the same current. Each seat's level is worked out from that circuit and its turns,
+  for the current as it's rounded for printing.
 - The counts of weak, good and too strong add up to the number of seats, and each counts just those
   of the seats' levels that are in its range.
 - A layout is only named as out of reach if the amplifier can't drive it, and it's more even than
@@ -93,6 +97,7 @@ program would stop without printing a layout.
 - The digits for a current or a voltage read back within half a percent of the calculated figure.
   For a layout that we could use, they're within the ratings, and so is the voltage that the rounded
   current needs. For one that's out of reach, they're at least what it needs.
+- A layout's rounded current gives every seat the verdict that it was counted under.
 
 **Only tested**
 - The field, against a textbook formula and two other ways of summing it.
@@ -104,8 +109,9 @@ program would stop without printing a layout.
 
 A separate checker, [test/random_halls.py](test/random_halls.py), reads the reports for 600 random
 halls, half of them measured to the millimeter and with fractional ratings. It checks the path and
-the weak seats on the map, and works out the wire length, the voltage and each seat's level for
-itself. It also assesses every layout, to see that the choice, or a "No layout", is deserved. Each
-hall with a layout is run again with ratings that only just do, and with ones that just don't.
+the weak seats on the map, and works out the wire length, the voltage, each seat's level and the
+current's digits for itself. It also assesses every layout, to see that the choice, or a "No layout",
+is deserved. Each hall with a layout is run again with ratings that only just do, and with ones that
+just don't.
 
 Nothing has been compared with a real loop.

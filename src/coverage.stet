@@ -40,6 +40,10 @@ pub fn verdict(level: Int) -> Verdict {
   if level < -tolerance { :weak } else if level > tolerance { :too_strong } else { :good }
 }
 
+pub spec fn are_judged_alike(a: Int, b: Int) -> Bool {
+  (a < -30) == (b < -30) and (a > 30) == (b > 30)
+}
+
 // How many seats have a field, with a level from `low` to `high`.
 spec fn seats_between(levels: [Level], low: Int, high: Int) -> Int {
   levels.count(level => level > silence and low <= level <= high)

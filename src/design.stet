@@ -2,10 +2,11 @@
 import ./amplifier { Amplifier, Drive, drive_with }
 import ./circuit { Circuit }
 import ./coverage {
-  Coverage, Level, cover, has_best_gain, is_count_of, is_spread_of, level_of, silence,
+  Coverage, Level, are_judged_alike, cover, has_best_gain, is_count_of, is_spread_of, level_of,
+  silence, verdict,
 }
 import ./field { vertical_field }
-import ./figures { amps_text }
+import ./figures { amps_text, read_back }
 import ./hall { Hall, Seat }
 import ./impedance { Turns }
 import ./search { Layout }
@@ -106,38 +107,71 @@ pub fn choose(designs: [Design], amplifier: Amplifier) -> Design? {
   designs.filter(design => amplifier.can_supply(design.drive)).min_by(design => design.rank())
 }
 
-// What the design's wire and turns would make at a seat, with this current.
-spec fn Design.level_at(self, seat: Seat, amps: F64) -> Int {
-  level_of(vertical_field(@layout.circuit.segments(), seat.ear) * amps * F64(@drive.turns))
+// Whether this current gives each seat the verdict that it was counted under. `fields` has each
+// seat's field for one ampere in one turn.
+fn Design.keeps_verdicts(self, fields: [F64], amps: F64) -> Bool {
+  fields.all(field => {
+    verdict(level_of(field * amps * F64(@drive.turns))) == verdict(level_of(field) + @coverage.gain)
+  })
 }
 
-// A seat's level at the design's current.
+// The current to set, with enough places that rounding it changes no seat's verdict.
+pub fn Design.printed_amps(self, hall: Hall) -> Text {
+  require hall.amplifier.can_supply(@drive)
+
+  claim result.to_float() is some(amps) and every seat in hall.seats {
+    field = vertical_field(@layout.circuit.segments(), seat.ear)
+    are_judged_alike(level_of(field * amps * F64(@drive.turns)), level_of(field) + @coverage.gain)
+  }
+
+  segments = @layout.circuit.segments()
+  fields = hall.seats.map(seat => vertical_field(segments, seat.ear))
+  amps_text(@drive, hall.amplifier, amps => @keeps_verdicts(fields, amps))
+}
+
+// A seat's level at the printed current.
 pub data Reading { seat: Seat, level: Int }
 
 pub fn Design.readings(self, hall: Hall) -> List<Reading> {
+  require hall.amplifier.can_supply(@drive)
+
   claim result.size == hall.seats.size
   claim every at in 0..result.size { result[at].seat == hall.seats[at] }
-  claim every reading in result {
-    reading.level
-      == level_of(vertical_field(@layout.circuit.segments(), reading.seat.ear)) + @coverage.gain
-  }
 
   // Each level is what the wire, the turns and the current make, as they're printed.
-  claim if is_within(@drive, hall.amplifier) {
-    amps_text(@drive, hall.amplifier).to_float() is some(amps)
-      and every reading in result { reading.level == @level_at(reading.seat, amps) }
+  claim @printed_amps(hall).to_float() is some(amps) and every reading in result {
+    reading.level == level_of(
+      vertical_field(@layout.circuit.segments(), reading.seat.ear) * amps * F64(@drive.turns)
+    )
   }
 
-  // These are the levels that were counted.
+  // They agree with the counts, which are for the current before it's rounded.
   claim if @is_consistent(hall) {
     @coverage.weak == result.count(reading => reading.level < -30)
       and @coverage.good == result.count(reading => -30 <= reading.level <= 30)
       and @coverage.too_strong == result.count(reading => reading.level > 30)
+  } by {
+    counts_agree(result, seat_levels(hall, @layout.circuit), @coverage.gain)
   }
 
-  levels = seat_levels(hall, @layout.circuit)
-  List.filled_by(levels.size, at => Reading {
-    seat: hall.seats[at],
-    level: levels[at] + @coverage.gain,
+  amps = read_back(@printed_amps(hall))
+  segments = @layout.circuit.segments()
+  hall.seats.map(seat => Reading {
+    seat,
+    level: level_of(vertical_field(segments, seat.ear) * amps * F64(@drive.turns)),
   })
+}
+
+// Levels that are judged alike, seat by seat, have the same counts.
+proof fn counts_agree(readings: [Reading], levels: [Level], gain: Int) {
+  require readings.size == levels.size
+  require every at, reading in readings { are_judged_alike(reading.level, levels[at] + gain) }
+  claim readings.count(reading => reading.level < -30) == levels.count(level => level + gain < -30)
+  claim readings.count(reading => reading.level > 30) == levels.count(level => level + gain > 30)
+  claim readings.count(reading => -30 <= reading.level <= 30)
+    == levels.count(level => -30 <= level + gain <= 30)
+
+  if readings.size > 0 {
+    counts_agree(readings[..readings.size - 1], levels[..levels.size - 1], gain)
+  }
 }

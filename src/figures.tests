@@ -2,7 +2,7 @@ import ./amplifier { Rating }
 
 fn printed(amps: F64, volts: F64, amplifier: Amplifier) -> Text {
   drive = Drive { turns: 1, amps, volts }
-  "{amps_text(drive, amplifier)} A, {volts_text(drive, amplifier)} V"
+  "{amps_text(drive, amplifier, _ => true)} A, {volts_text(drive, amplifier)} V"
 }
 
 const ample = Amplifier { amps: 1000.0, volts: 1000.0 }
@@ -22,9 +22,16 @@ test "a current is never rounded to one that needs too much voltage" {
   expect printed(2.3652, 12.0, Amplifier { ..ample, volts: 12.0 }) == "2.365 A, 12.00 V"
 }
 
+test "a current that won't do gets more places, and is still rounded to the nearest" {
+  drive = Drive { turns: 1, amps: 2.150_34, volts: 1.0 }
+  expect amps_text(drive, ample, amps => amps > 2.15) == "2.1503"
+  expect amps_text(Drive { ..drive, amps: 2.1583 }, ample, amps => amps < 2.16) == "2.158"
+}
+
 test "a drive that uses all of both ratings can be printed" (amps: Rating, volts: Rating) {
   (drive, amplifier) = (Drive { turns: 1, amps, volts }, Amplifier { amps, volts })
-  expect amps_text(drive, amplifier).to_float() is some(shown) and 0.99 * amps < shown <= amps
+  expect amps_text(drive, amplifier, _ => true).to_float() is some(shown)
+    and 0.99 * amps < shown <= amps
   expect volts_text(drive, amplifier).to_float() is some(shown) and 0.99 * volts < shown <= volts
 }
 

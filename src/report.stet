@@ -1,9 +1,8 @@
 // Puts a plan into words.
 import unicode
-import ./amplifier { Amplifier }
 import ./coverage { Spread, largest_useful_level, verdict }
 import ./design { Design, Reading }
-import ./figures { amps_text, need_text, volts_text }
+import ./figures { need_text, volts_text }
 import ./floor_map
 import ./geometry { Point, meters }
 import ./hall { Hall }
@@ -43,7 +42,7 @@ fn headline(hall: Hall, design: Design) -> Text {
 
   "Most even layout: {design.layout.shape.title}\n" + columns([
     ["Turns", "{drive.turns}"],
-    ["Current", "{amps_text(drive, amplifier)} A (the amplifier has {amplifier.amps} A)"],
+    ["Current", "{design.printed_amps(hall)} A (the amplifier has {amplifier.amps} A)"],
     ["Voltage", "{volts_text(drive, amplifier)} V at {test_hertz} Hz (it has {amplifier.volts} V)"],
     ["Wire", wire],
     ["Seats", "{coverage.weak} weak, {coverage.good} good, {coverage.too_strong} too strong"],
@@ -78,24 +77,24 @@ fn troubled(readings: [Reading]) -> List<Reading> {
   readings.filter(reading => verdict(reading.level) != :good).sorted_by(reading => reading.level)
 }
 
-fn summary_row(summary: Summary, amplifier: Amplifier) -> List<Text> {
+fn summary_row(hall: Hall, summary: Summary) -> List<Text> {
   counts: List<Text> = [summary.shape.title, "{summary.compared}", "{summary.rejected}"]
   best = summary.best else return counts
   counts + [
     "{best.coverage.good}",
     spread_text(best.coverage.spread),
     "{best.drive.turns}",
-    "{amps_text(best.drive, amplifier)} A",
-    "{volts_text(best.drive, amplifier)} V",
+    "{best.printed_amps(hall)} A",
+    "{volts_text(best.drive, hall.amplifier)} V",
     length_text(best.wire_length),
   ]
 }
 
-fn comparison(plan: Plan, amplifier: Amplifier) -> Text {
+fn comparison(hall: Hall, plan: Plan) -> Text {
   var rows: List<List<Text>> = [
     ["Shape", "Compared", "Rejected", "Good", "Spread", "Turns", "Current", "Voltage", "Wire"],
   ]
-  for summary in plan.summaries { rows.push(summary_row(summary, amplifier)) }
+  for summary in plan.summaries { rows.push(summary_row(hall, summary)) }
   "The best of each shape that the amplifier can drive:\n" + columns(rows)
 }
 
@@ -148,7 +147,7 @@ pub fn write(hall: Hall, plan: Plan, lists_all_seats: Bool) -> Text {
     ["No layout: the routes make no closed circuit that avoids the forbidden areas.\n"]
   }
 
-  if has_layouts { sections.push(comparison(plan, hall.amplifier)) }
+  if has_layouts { sections.push(comparison(hall, plan)) }
   if plan.out_of_reach is some(design) { sections.push(near_miss(design)) }
   if not plan.is_complete {
     sections.push(
