@@ -44,8 +44,20 @@ Lengths are in meters, to the millimeter. A point is `[east, north]` from the so
 
 ## How it decides
 A seat is **good** if its vertical field is within 3 dB of 400 mA/m, and otherwise **weak** or
-**too strong**. Each layout gets the current that makes the most seats good, and the fewest turns
-with which the amplifier can supply that at 1,600 Hz. If no number of turns will do, it's rejected.
+**too strong**. A layout's **full current** makes the most seats good, and puts 400 mA/m midway
+between the weakest and the strongest of them. The layout gets the fewest turns with which the
+amplifier can supply that at 1,600 Hz.
+
+If no number of turns will do, the current is **reduced** by the fewest steps of 0.1 dB at which some
+number does. Every good seat has to stay good, or the layout is rejected. A reduced layout is ranked
+like any other, and all its figures are for the lower current, in the table too. If it's the chosen
+one, the heading says so:
+
+    Reduced  by 0.4 dB to suit the amplifier
+
+Every seat is that much weaker, so a reduced loop has less margin for steel in the floor. Advice on a
+larger amplifier is only given for a rejected layout, and says what its full current needs.
+
 The **most even** layout has the most good seats, then the smallest spread from weakest to
 strongest, and then the least wire. Spreads of over 60 dB count as equal.
 

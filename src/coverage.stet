@@ -18,7 +18,7 @@ pub type Spread = Int where 0 <= it <= largest_useful_level + 1
 
 pub type Verdict = weak | good | too_strong
 
-// The result of feeding a layout with the current that suits it best.
+// The result of feeding a layout with some current.
 pub data Coverage {
   gain: Int,  // above one ampere in one turn
   weak: Size,
@@ -117,7 +117,12 @@ pub fn cover(levels: [Level]) -> Coverage? {
   claim if result is some(coverage) { has_best_gain(coverage, levels) }
   claim (result is none) == every level in levels { level <= silence }
 
-  gain = try best_gain(levels)
+  cover_at(levels, try best_gain(levels))
+}
+
+pub fn cover_at(levels: [Level], gain: Int) -> Coverage {
+  claim result.gain == gain and is_count_of(result, levels) and is_spread_of(result.spread, levels)
+
   var weak = 0, good = 0, too_strong = 0
   for level in levels {
     match verdict(level + gain) {
@@ -127,12 +132,29 @@ pub fn cover(levels: [Level]) -> Coverage? {
     }
   }
 
-  spread = min((try levels.max()) - (try levels.min()), largest_useful_level + 1)
+  (some(weakest), some(strongest)) = (levels.min(), levels.max()) else panic("a hall has seats")
+  spread = min(strongest - weakest, largest_useful_level + 1)
   Coverage { gain, weak, good, too_strong, spread }
 }
 
+// Whether each seat that's good with this gain is still good with `steps` less.
+pub spec fn keeps_good_seats(levels: [Level], gain: Int, steps: Int) -> Bool {
+  every level in levels {
+    if -30 <= level + gain <= 30 { -30 <= level + gain - steps <= 30 }
+  }
+}
+
+// How far the gain can fall before a good seat turns weak.
+pub fn margin(levels: [Level], gain: Int) -> Size {
+  claim every steps: Size { keeps_good_seats(levels, gain, steps) == (steps <= result) }
+
+  weakest = levels.filter(level => verdict(level + gain) == :good).min()
+    else panic("the gain makes some seat good")
+  weakest + gain + tolerance
+}
+
 // The current times the number of turns.
-pub fn Coverage.ampere_turns(self) -> F64 { 10.0.pow(F64(@gain) / 200.0) }
+pub fn ampere_turns(gain: Int) -> F64 { 10.0.pow(F64(gain) / 200.0) }
 
 // A range that has both ends of a sorted run has all of it.
 proof fn window_is_counted(rising: [Level], first: Int, last: Int, low: Int, high: Int) {

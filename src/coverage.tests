@@ -20,8 +20,14 @@ test "seats with no field are never good" {
   expect cover([silence, silence, -200])?.weak == 2
 }
 
+test "the margin is that of the weakest good seat, in any order" {
+  expect margin([-200], 200) == 30
+  expect margin([-200, -260], 230) == 0
+  expect margin([-200, -241, -220, -100, -220], 210) == 20
+}
+
 test "20 dB takes ten times the current" {
-  expect cover([-200]) is some(coverage) and coverage.ampere_turns().is_near(10.0, 1e-12)
+  expect cover([-200]) is some(coverage) and ampere_turns(coverage.gain).is_near(10.0, 1e-12)
 }
 
 test "no other current makes more seats good" (first: u8, others: List<u8>) {

@@ -2,17 +2,23 @@
 import ./amplifier { Amplifier, Drive, drive_with }
 import ./circuit { Circuit }
 import ./coverage {
-  Coverage, Level, are_judged_alike, cover, has_best_gain, is_count_of, is_spread_of, level_of,
-  silence, verdict,
+  Coverage, Level, ampere_turns, are_judged_alike, cover, cover_at, has_best_gain, is_count_of,
+  is_spread_of, level_of, margin, silence, verdict,
 }
 import ./field { vertical_field }
 import ./figures { amps_text, read_back }
 import ./hall { Hall, Seat }
-import ./impedance { Turns }
+import ./impedance { Load, Turns }
 import ./search { Layout }
 
 // A layout with its current and turns. The amplifier may or may not be able to drive it.
-pub data Design { layout: Layout, coverage: Coverage, drive: Drive, wire_length: Int }
+pub data Design {
+  layout: Layout,
+  coverage: Coverage,
+  drive: Drive,
+  reduction: Size,  // how far this current is below the layout's full one, in tenths of a decibel
+  wire_length: Int,
+}
 
 // Each seat's level for one ampere in one turn.
 pub fn seat_levels(hall: Hall, circuit: Circuit) -> List<Level> {
@@ -27,7 +33,12 @@ pub fn seat_levels(hall: Hall, circuit: Circuit) -> List<Level> {
 
 // What the design's own circuit and gain would ask of the amplifier, with this many turns.
 pub spec fn Design.drive_at(self, hall: Hall, turns: Turns) -> Drive {
-  drive_with(hall.wire, hall.wire.load(@layout.circuit.segments()), @coverage.ampere_turns(), turns)
+  drive_with(
+    hall.wire,
+    hall.wire.load(@layout.circuit.segments()),
+    ampere_turns(@coverage.gain),
+    turns,
+  )
 }
 
 // Whether all of its figures follow from its own circuit, gain and turns.
@@ -65,11 +76,24 @@ pub fn assess(hall: Hall, layout: Layout) -> Design? {
     }
   }
 
-  coverage = try cover(seat_levels(hall, layout.circuit))
+  levels = seat_levels(hall, layout.circuit)
+  full = try cover(levels)
   load = hall.wire.load(layout.circuit.segments())
-  drive = hall.amplifier.best_drive(hall.wire, load, coverage.ampere_turns())
+  (reduction, drive) = suit_amplifier(hall, load, full.gain, margin(levels, full.gain))
+  coverage = cover_at(levels, full.gain - reduction)
   wire_length = hall.wire.total_length(layout.circuit.length(), drive.turns)
-  Design { layout, coverage, drive, wire_length }
+  Design { layout, coverage, drive, reduction, wire_length }
+}
+
+// Returns the fewest steps down from the full gain at which the amplifier can drive the load, and
+// that drive. If `most_steps` aren't enough, returns what the full gain would need.
+fn suit_amplifier(hall: Hall, load: Load, full_gain: Int, most_steps: Size) -> (Size, Drive) {
+  for steps in 0..=most_steps {
+    drive = hall.amplifier.best_drive(hall.wire, load, ampere_turns(full_gain - steps))
+    if hall.amplifier.can_supply(drive) { return (steps, drive) }
+  }
+
+  (0, hall.amplifier.best_drive(hall.wire, load, ampere_turns(full_gain)))
 }
 
 // The smaller, the more even.

@@ -44,12 +44,21 @@ test "of equally even layouts, the one with less wire wins" {
 }
 
 test "a more even layout that needs too much voltage is rejected, and reported" {
-  hall = Hall { ..two_sided_hall(), amplifier: Amplifier { amps: 10.0, volts: 6.75 } }
+  hall = Hall { ..two_sided_hall(), amplifier: Amplifier { amps: 10.0, volts: 5.2 } }
   plan = lay_out(hall, plenty)
   expect plan.chosen?.layout.shape == :perimeter
   expect plan.out_of_reach is some(missed)
     and missed.layout.shape == :figure_eight
     and missed.drive.volts > 6.75
+    and missed.reduction == 0
+}
+
+test "a more even layout wins, even if it's reduced and the other isn't" {
+  hall = Hall { ..two_sided_hall(), amplifier: Amplifier { amps: 10.0, volts: 6.75 } }
+  plan = lay_out(hall, plenty)
+  expect plan.chosen?.layout.shape == :figure_eight and plan.out_of_reach is none
+  expect plan.summaries.filter_map(summary => summary.best?.reduction) == [0, 2]
+  expect plan.summaries.all(summary => summary.rejected == 0)
 }
 
 test "nothing is chosen if the amplifier can drive nothing" {
@@ -104,14 +113,14 @@ fn quartered_hall(width: Millimeters, length: Millimeters, places: [Point]) -> H
 
 test "of two layouts that each leave a seat with no signal, the one with less wire wins" {
   var hall = quartered_hall(22_000, 16_000, [point(9000, 5000)])
-  hall.amplifier = Amplifier { amps: 2.0, volts: 30.0 }
+  hall.amplifier = Amplifier { amps: 2.0, volts: 22.0 }
   chosen = chosen_for(hall)
   expect (chosen.coverage.good, chosen.wire_length) == (4, 216_000)
 }
 
 test "no larger amplifier is suggested just to leave the same seat with no signal" {
   var hall = quartered_hall(24_000, 22_000, [point(1000, 3000), point(7000, 8000)])
-  hall.amplifier = Amplifier { amps: 3.0, volts: 30.0 }
+  hall.amplifier = Amplifier { amps: 3.0, volts: each(22.0, 30.0) }
   plan = lay_out(hall, plenty)
   expect plan.chosen?.coverage.good == 8
   expect plan.out_of_reach is none

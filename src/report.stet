@@ -40,14 +40,21 @@ fn headline(hall: Hall, design: Design) -> Text {
     wire += ", including both wires of the {meters(hall.wire.lead)} m lead"
   }
 
-  "Most even layout: {design.layout.shape.title}\n" + columns([
+  var rows: List<List<Text>> = [
     ["Turns", "{drive.turns}"],
     ["Current", "{design.printed_amps(hall)} A (the amplifier has {amplifier.amps} A)"],
+  ]
+  if design.reduction > 0 {
+    rows.push(["Reduced", "by {decibels(design.reduction)} to suit the amplifier"])
+  }
+
+  rows += [
     ["Voltage", "{volts_text(drive, amplifier)} V at {test_hertz} Hz (it has {amplifier.volts} V)"],
     ["Wire", wire],
     ["Seats", "{coverage.weak} weak, {coverage.good} good, {coverage.too_strong} too strong"],
     ["Spread", "{spread_text(coverage.spread)} from the weakest seat to the strongest"],
-  ])
+  ]
+  "Most even layout: {design.layout.shape.title}\n" + columns(rows)
 }
 
 fn directions(design: Design) -> Text {

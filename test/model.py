@@ -135,10 +135,19 @@ def layouts(hall):
 
 
 @dataclass
+class Drive:
+    steps: int  # of 0.1 dB, below the full current
+    turns: int
+    amps: float
+    volts: float
+
+
+@dataclass(eq=False)
 class Design:
     good: int
     spread: int  # in tenths of a decibel, or 601 for any that's over 60 dB
-    drives: dict  # the amps and volts for each number of turns
+    gain: int  # of the full current, in tenths of a decibel above one ampere in one turn
+    ohms: dict  # for each number of turns
     fields: list  # at each seat, for one ampere in one turn
 
     def verdicts(self, ampere_turns):
@@ -147,10 +156,32 @@ class Design:
     def unevenness(self):
         return -self.good, self.spread
 
-    def fewest_turns(self, amplifier):
-        """None if the amplifier can't drive it."""
-        return next((turns for turns, (amps, volts) in self.drives.items()
-                     if amps <= amplifier["amps"] and volts <= amplifier["volts"]), None)
+    def ampere_turns(self, steps):
+        return 10 ** ((self.gain - steps) / 200)
+
+    def drive(self, steps, turns):
+        amps = self.ampere_turns(steps) / turns
+        return Drive(steps, turns, amps, amps * self.ohms[turns])
+
+    @functools.cached_property
+    def allowed_steps(self):
+        """Turns the current down, a step at a time, until that costs a good seat."""
+        full = self.verdicts(self.ampere_turns(0))
+        return range(next(steps for steps in itertools.count()
+                          if ("good", "weak") in zip(full, self.verdicts(self.ampere_turns(steps)))))
+
+    def drive_for(self, amplifier):
+        """The one with the fewest steps, and then the fewest turns. None if it's rejected."""
+        return self.drive_within(amplifier["amps"], amplifier["volts"])
+
+    @functools.lru_cache(maxsize=10_000)
+    def drive_within(self, amps, volts):
+        reach = {turns: turns * min(amps, volts / ohms) for turns, ohms in self.ohms.items()}
+        most = max(reach.values())
+        for steps in self.allowed_steps:
+            if (needed := self.ampere_turns(steps)) <= most:
+                return self.drive(steps, min(turns for turns in reach if needed <= reach[turns]))
+        return None
 
 
 def assess(hall, runs):
@@ -162,7 +193,6 @@ def assess(hall, runs):
     if not groups:
         return None
     good = max(groups, key=lambda group: (len(group), min(group)))
-    ampere_turns = 10 ** (math.ceil(-(min(good) + max(good)) / 2) / 200)
-    drives = {turns: (ampere_turns / turns, ampere_turns / turns * ohms)
-              for turns, ohms in impedances(hall, runs).items()}
-    return Design(len(good), min(max(levels) - min(levels), 601), drives, fields)
+    gain = math.ceil(-(min(good) + max(good)) / 2)
+    spread = min(max(levels) - min(levels), 601)
+    return Design(len(good), spread, gain, impedances(hall, runs), fields)

@@ -21,6 +21,7 @@ FEWEST_HALLS = {
     "Most even layout: perimeter": 30,
     "Most even layout: figure-eight": 30,
     "A larger amplifier": 30,
+    "Reduced": 10,
     NO_DRIVE: 30,
     NO_CIRCUIT: 10,
 }
@@ -88,9 +89,10 @@ def rounding_of(figure):
     return 0.005 * min(figure / 0.995, 1)
 
 
-def current_text(design, turns, amplifier):
+def current_text(design, amplifier):
     """The nearest figure, with the fewest places that keep the ratings and each seat's verdict."""
-    amps, volts = design.drives[turns]
+    drive = design.drive_for(amplifier)
+    turns, amps, volts = drive.turns, drive.amps, drive.volts
     for places in range(2, 20):
         shown = round(amps, places)
         if (abs(shown - amps) <= 0.005 * amps
@@ -173,10 +175,13 @@ def check_layout(hall, report, most_even):
 
     design = assess(hall, runs)
     assert design.unevenness() == most_even.unevenness(), "a more even layout could be driven"
-    assert turns == design.fewest_turns(hall["amplifier"])
-    assert f"Current  {current_text(design, turns, hall['amplifier'])} (" in report
+    drive = design.drive_for(hall["amplifier"])
+    assert turns == drive.turns
+    reduced = [f"  Reduced  by {drive.steps / 10} dB to suit the amplifier"] if drive.steps else []
+    assert re.findall(r".*Reduced.*", report) == reduced
+    assert f"Current  {current_text(design, hall['amplifier'])} (" in report
     assert f"Spread   {spread_text(design)} from" in report
-    for printed, exact in zip((amps, volts), design.drives[turns]):
+    for printed, exact in zip((amps, volts), (drive.amps, drive.volts)):
         assert abs(printed - exact) <= rounding_of(printed)
 
 
@@ -189,7 +194,13 @@ def most_even_of(designs):
 
 
 def drivable(hall, designs):
-    return [design for design in designs if design and design.fewest_turns(hall["amplifier"])]
+    return [design for design in designs if design and design.drive_for(hall["amplifier"])]
+
+
+def is_row_of(design, amplifier, turns, current, voltage):
+    drive, volts = design.drive_for(amplifier), float(voltage.split()[0])
+    return ((int(turns), current) == (drive.turns, current_text(design, amplifier))
+            and abs(volts - drive.volts) <= rounding_of(volts))
 
 
 def check_comparison(hall, report, shape, designs):
@@ -201,20 +212,21 @@ def check_comparison(hall, report, shape, designs):
     for printed, rating in zip(row[5:7], ("amps", "volts")):
         assert float(printed.split()[0]) <= hall["amplifier"][rating]
     if best:
-        turns = int(row[4])
-        assert row[5] in [current_text(design, turns, hall["amplifier"]) for design in accepted
-                          if design.unevenness() == best.unevenness()
-                          and design.fewest_turns(hall["amplifier"]) == turns]
+        assert any(is_row_of(design, hall["amplifier"], *row[4:7])
+                   for design in accepted if design.unevenness() == best.unevenness())
 
 
 def check_advice(report, designs, ours):
-    """A larger amplifier is suggested just if it would help, and one of the given size does."""
-    advice = re.search(r"it needs (\S+) A and (\S+) V", report)
+    """A larger amplifier is suggested just if it would help, and is sized for the full current."""
+    advice = re.search(r"With (\d+) turns?, it needs (\S+) A and (\S+) V", report)
     ideal = most_even_of(designs)
     assert bool(advice) == bool(ideal and (not ours or ideal.unevenness() < ours.unevenness()))
     if advice:
-        larger = {"amplifier": {"amps": float(advice[1]), "volts": float(advice[2])}}
-        assert ideal.unevenness() in [design.unevenness() for design in drivable(larger, designs)]
+        turns, amps, volts = int(advice[1]), float(advice[2]), float(advice[3])
+        needs = [design.drive(0, turns) for design in designs
+                 if design and design.unevenness() == ideal.unevenness()]
+        assert any(1 <= amps / need.amps <= 1.005 and 1 <= volts / need.volts <= 1.005
+                   for need in needs)
 
 
 def check(hall, report, by_shape):
@@ -258,11 +270,13 @@ def try_hall(hall):
         by_shape[shape].append(assess(hall, runs))
 
     if ours := most_even_of(drivable(hall, sum(by_shape.values(), []))):
-        amps, volts = ours.drives[ours.fewest_turns(hall["amplifier"])]
+        drive = ours.drive_for(hall["amplifier"])
+        lowest = ours.drive(ours.allowed_steps[-1], drive.turns)
         enough, short = 1.000001, 0.999999
-        for of_amps, of_volts in ((enough, enough), (short, enough), (enough, short)):
-            amplifier = {"amps": amps * of_amps, "volts": volts * of_volts}
-            run_and_check({**hall, "amplifier": amplifier}, by_shape)
+        for need in (drive, lowest):
+            for of_amps, of_volts in ((enough, enough), (short, enough), (enough, short)):
+                amplifier = {"amps": need.amps * of_amps, "volts": need.volts * of_volts}
+                run_and_check({**hall, "amplifier": amplifier}, by_shape)
     return run_and_check(hall, by_shape)
 
 
