@@ -42,5 +42,47 @@ pub fn Amplifier.best_drive(self, wire: Wire, load: Load, ampere_turns: F64) -> 
   closest
 }
 
+// Returns the position of the first of `needs`, in ampere-turns, that some number of turns can
+// meet.
+pub fn Amplifier.find_within_reach(self, wire: Wire, load: Load, needs: [F64]) -> Size? {
+  // The last is the least, and isn't so small that dividing it among the turns would give 0.
+  require needs.last() is some(least) and needs.all(need => 1e-55 <= least <= need)
+
+  claim if result is some(at) {
+    at < needs.size and @can_supply(@best_drive(wire, load, needs[at]))
+  }
+
+  claim every at, need in needs {
+    every turns in 1..=wire.max_turns {
+      if @can_supply(drive_with(wire, load, need, turns)) { result is some(first) and first <= at }
+    }
+  }
+
+  // If the least is too much, so are the rest. This saves trying each with every number of turns.
+  least = needs[needs.size - 1]
+  if not @can_supply(@best_drive(wire, load, least)) {
+    prove every need in needs {
+      every turns in 1..=wire.max_turns { not @can_supply(drive_with(wire, load, need, turns)) }
+    } by {
+      less_is_no_harder(self, least, need, turns, wire.impedance(load, turns))
+    }
+
+    return none
+  }
+
+  needs.find_where(need => @can_supply(@best_drive(wire, load, need)))
+}
+
 // How many times larger the ratings would have to be.
 fn Amplifier.overload(self, drive: Drive) -> F64 { max(drive.amps / @amps, drive.volts / @volts) }
+
+// Rounding never gives fewer ampere-turns a larger current or voltage.
+proof fn less_is_no_harder(amplifier: Amplifier, less: F64, more: F64, turns: Turns, ohms: F64) {
+  require 1e-55 <= less <= more
+  claim if more / F64(turns) <= amplifier.amps and more / F64(turns) * ohms <= amplifier.volts {
+    less / F64(turns) <= amplifier.amps and less / F64(turns) * ohms <= amplifier.volts
+  }
+
+  prove 0.001 <= amplifier.amps <= 1000.0 and 0.001 <= amplifier.volts <= 1000.0
+  prove 0.0 < less / F64(turns) <= more / F64(turns)
+}

@@ -30,3 +30,10 @@ test "no more turns are used than the wire allows" {
   drive = amplifier.best_drive(Wire { ..wire, max_turns: 2 }, one_ohm, 9.0)
   expect drive.turns == 2 and not amplifier.can_supply(drive)
 }
+
+test "the first need that's within reach is found, however many turns it takes" {
+  amplifier = Amplifier { amps: 4.0, volts: 8.0 }
+  expect amplifier.find_within_reach(wire, one_ohm, [8.0, 4.0]) == 0
+  expect amplifier.find_within_reach(wire, one_ohm, [10.0, 9.0, 8.0]) == 2
+  expect amplifier.find_within_reach(wire, one_ohm, [10.0, 9.0]) is none
+}

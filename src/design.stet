@@ -79,21 +79,14 @@ pub fn assess(hall: Hall, layout: Layout) -> Design? {
   levels = seat_levels(hall, layout.circuit)
   full = try cover(levels)
   load = hall.wire.load(layout.circuit.segments())
-  (reduction, drive) = suit_amplifier(hall, load, full.gain, margin(levels, full.gain))
-  coverage = cover_at(levels, full.gain - reduction)
+  needs = List.filled_by(margin(levels, full.gain) + 1, steps => ampere_turns(full.gain - steps))
+
+  // A rejected layout keeps its full current, to show what a larger amplifier would need.
+  reduction = hall.amplifier.find_within_reach(hall.wire, load, needs) else 0
+  coverage = if reduction == 0 { full } else { cover_at(levels, full.gain - reduction) }
+  drive = hall.amplifier.best_drive(hall.wire, load, needs[reduction])
   wire_length = hall.wire.total_length(layout.circuit.length(), drive.turns)
   Design { layout, coverage, drive, reduction, wire_length }
-}
-
-// Returns the fewest steps down from the full gain at which the amplifier can drive the load, and
-// that drive. If `most_steps` aren't enough, returns what the full gain would need.
-fn suit_amplifier(hall: Hall, load: Load, full_gain: Int, most_steps: Size) -> (Size, Drive) {
-  for steps in 0..=most_steps {
-    drive = hall.amplifier.best_drive(hall.wire, load, ampere_turns(full_gain - steps))
-    if hall.amplifier.can_supply(drive) { return (steps, drive) }
-  }
-
-  (0, hall.amplifier.best_drive(hall.wire, load, ampere_turns(full_gain)))
 }
 
 // The smaller, the more even.
