@@ -48,15 +48,15 @@ A seat is **good** if its vertical field is within 3 dB of 400 mA/m, and otherwi
 between the weakest and the strongest of them. The layout gets the fewest turns with which the
 amplifier can supply that at 1,600 Hz.
 
-If no number of turns will do, the current is **reduced** by the fewest steps of 0.1 dB at which some
-number does. Every good seat has to stay good, or the layout is rejected. A reduced layout is ranked
-like any other, and all its figures are for the lower current, in the table too. If it's the chosen
-one, the heading says so:
+If no number of turns will do, the current is **reduced** by the fewest steps of 0.1 dB at which
+some number does. Every good seat has to stay good, or the layout is rejected. A reduced layout is
+ranked like any other, and all its figures are for the lower current, in the table too. If it's the
+chosen one, the heading says so:
 
     Reduced  by 0.4 dB to suit the amplifier
 
-Every seat is that much weaker, so a reduced loop has less margin for steel in the floor. Advice on a
-larger amplifier is only given for a rejected layout, and says what its full current needs.
+Every seat is that much weaker, so a reduced loop has less margin for steel in the floor. Advice on
+a larger amplifier is only given for a rejected layout, and says what its full current needs.
 
 The **most even** layout has the most good seats, then the smallest spread from weakest to
 strongest, and then the least wire. Spreads of over 60 dB count as equal.
@@ -80,8 +80,11 @@ a field meter.
   it can drive is more even, or as even with less wire. The same goes for the best of each shape.
   Those are the layouts that are counted as compared.
 - The calculated current and voltage are within the amplifier's ratings, for the chosen layout and
-  for the best of each shape. A layout's turns are a whole number, and the fewest that fit, if any
-  up to `max_turns` do.
+  for the best of each shape. A layout's turns are a whole number, and the fewest that fit its
+  current, if any up to `max_turns` do.
+- Reducing a current costs no good seat, and takes the fewest steps that will do. A layout with a
+  field at any seat is only rejected if no step that keeps its good seats fits both ratings, with
+  any allowed number of turns.
 - No other current, in steps of 0.1 dB, makes more of a layout's seats good. That leaves out seats
   with no field at all.
 - The chosen layout's current, voltage, wire length, counts and spread are worked out from its own
@@ -91,6 +94,7 @@ a field meter.
   of the seats' levels that are in its range.
 - A layout is only named as out of reach if the amplifier can't drive it, and it's more even than
   the choice. If any that was compared is more even than the choice, the most even one is named.
+  Its current is never a reduced one.
 - The report's part on the layout is written for the chosen one. If any seat is weak, it makes a
   list of seats, from readings that include every weak one. The step that marks seats on the map
   leaves a `W` in each weak seat's cell, even a shared one.
@@ -122,8 +126,8 @@ program would stop without printing a layout.
 A separate checker, [test/random_halls.py](test/random_halls.py), reads the reports for 600 random
 halls, half of them measured to the millimeter and with fractional ratings. It checks the path and
 the weak seats on the map, and works out the wire length, the voltage, each seat's level and the
-current's digits for itself. It also assesses every layout, to see that the choice, or a "No layout",
-is deserved. Each hall with a layout is run again with ratings that only just do, and with ones that
-just don't.
+current's digits for itself. It also assesses every layout, to see that the choice, or a "No
+layout", is deserved. Each hall with a layout is run again with ratings that only just do, and with
+ones that just don't, both for its own current and for the lowest that it could be reduced to.
 
 Nothing has been compared with a real loop.

@@ -3,12 +3,12 @@ import ./amplifier { Amplifier, Drive, drive_with }
 import ./circuit { Circuit }
 import ./coverage {
   Coverage, Level, ampere_turns, are_judged_alike, cover, cover_at, has_best_gain, is_count_of,
-  is_spread_of, level_of, margin, silence, verdict,
+  is_spread_of, keeps_good_seats, level_of, margin, silence, verdict,
 }
 import ./field { vertical_field }
 import ./figures { amps_text, read_back }
 import ./hall { Hall, Seat }
-import ./impedance { Load, Turns }
+import ./impedance { Turns }
 import ./search { Layout }
 
 // A layout with its current and turns. The amplifier may or may not be able to drive it.
@@ -39,6 +39,14 @@ pub spec fn Design.drive_at(self, hall: Hall, turns: Turns) -> Drive {
     ampere_turns(@coverage.gain),
     turns,
   )
+}
+
+// Whether some allowed number of turns fits both ratings, for these ampere-turns.
+spec fn can_drive(hall: Hall, circuit: Circuit, need: F64) -> Bool {
+  load = hall.wire.load(circuit.segments())
+  any turns in 1..=hall.wire.max_turns {
+    is_within(drive_with(hall.wire, load, need, turns), hall.amplifier)
+  }
 }
 
 // Whether all of its figures follow from its own circuit, gain and turns.
@@ -74,6 +82,28 @@ pub fn assess(hall: Hall, layout: Layout) -> Design? {
         is_within(design.drive, hall.amplifier) and design.drive.turns <= turns
       }
     }
+  }
+
+  // The reduction is from the full current, and costs no good seat.
+  claim if result is some(design) {
+    cover(seat_levels(hall, layout.circuit)) is some(at_full)
+      and design.coverage.gain == at_full.gain - design.reduction
+      and keeps_good_seats(seat_levels(hall, layout.circuit), at_full.gain, design.reduction)
+  }
+
+  // It's only rejected if no step will do, and it's turned down no further than it has to be.
+  claim if result is some(design) and cover(seat_levels(hall, layout.circuit)) is some(at_full) {
+    every gain: Int {
+      if gain <= at_full.gain
+          and keeps_good_seats(seat_levels(hall, layout.circuit), at_full.gain, at_full.gain - gain)
+          and can_drive(hall, layout.circuit, ampere_turns(gain)) {
+        is_within(design.drive, hall.amplifier) and design.coverage.gain >= gain
+      }
+    }
+  }
+
+  claim if result is some(design) {
+    is_within(design.drive, hall.amplifier) or design.reduction == 0
   }
 
   levels = seat_levels(hall, layout.circuit)

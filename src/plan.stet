@@ -80,7 +80,7 @@ pub fn lay_out(hall: Hall, max_steps: Size) -> Plan {
 
   claim if result.chosen is some(chosen) { chosen.is_consistent(hall) }
 
-  // So it has the best current and the fewest turns for its layout, too.
+  // So it has the best current that the amplifier allows, and the fewest turns for that, too.
   claim if result.chosen is some(chosen) {
     assess(hall, chosen.layout) is some(assessed) and identical(assessed, chosen)
   }
@@ -109,6 +109,12 @@ pub fn lay_out(hall: Hall, max_steps: Size) -> Plan {
   claim every summary in result.summaries {
     if summary.best is some(best) {
       is_within(best.drive, hall.amplifier) and best.is_consistent(hall)
+    }
+  }
+
+  claim every summary in result.summaries {
+    if summary.best is some(best) {
+      assess(hall, best.layout) is some(assessed) and identical(assessed, best)
     }
   }
 
@@ -141,6 +147,9 @@ pub fn lay_out(hall: Hall, max_steps: Size) -> Plan {
       and not is_within(missed.drive, hall.amplifier)
       and not (result.chosen is some(chosen) and is_as_even(chosen.coverage, missed.coverage))
   }
+
+  // And then we're told what the full current needs.
+  claim if result.out_of_reach is some(missed) { missed.reduction == 0 }
 
   // These two rest on the check below, and not on a proof of the search.
   claim if result.chosen is some(chosen) {
