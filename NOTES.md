@@ -1,25 +1,34 @@
 # Notes
 
 ## Open questions about the spec
-None.
+- Should a layout that makes no field at any seat of one seating be rejected, even if it's the only
+  one, and serves the other seatings well? The ticket on seatings says so, and it is. So that's now
+  an exception to rule 8, as a layout with no field at all already was.
 
 ## Rules that must always hold
-1. The wire is one closed circuit, laid a whole number of times.
+1. The wire is one closed circuit, laid a whole number of times. That one wire, with one number of
+   turns, serves every seating.
 2. The wire stays on the routes that we permitted, and never touches a forbidden area.
-3. We're never told to use a layout that needs more current or voltage than our amplifier has.
-4. Every seat is counted once, as weak, good or too strong, and no weak seat is hidden from us.
+3. We're never told to use a layout that needs more current or voltage than our amplifier has, in
+   any seating.
+4. Every seat is counted once in each seating that has it, as weak, good or too strong, and no weak
+   seat is hidden from us.
 5. No layout that was compared, and that our amplifier can drive, is more even than the one we get.
-6. The level and the verdict given for a seat are what the printed wire, turns and current make
-   there.
+6. The level and the verdict given for a seat are what the printed wire and turns, and its
+   seating's printed current, make there.
 7. Turning the current down never costs us a good seat, and never leaves us over either rating.
-8. A layout is never rejected if, at some step and some allowed number of turns, our amplifier can
-   drive it with all of its good seats still good.
+8. A layout that makes a field in every seating is never rejected if, with some allowed number of
+   turns, our amplifier can drive each seating at some step with all of its good seats still good.
+9. Without `--one-current`, no seating gets fewer good seats than any other current would give it
+   from that wire.
 
 ## Other rules
 - Only listed seats are judged, so a loop may leave out a dance floor, or be much too strong there.
 - A seat is good at a vertical field of 400 mA/m, give or take 3 dB.
 - The most even layout has the most good seats, and then the smallest spread from its weakest seat
   to its strongest. Weak and too strong count alike, and spreads of over 60 dB count as equal.
+- A layout's counts are the sums over its seatings, and its spread is the widest of theirs. A file
+  without `seatings` is treated as one seating.
 - The room is a rectangle, and routes run parallel to its walls.
 - A wire may not run along the edge of a forbidden area.
 - A perimeter is any ring along the routes, and needn't follow the walls or enclose every seat.
@@ -29,27 +38,35 @@ None.
 - The lead is a given length. It isn't routed, drawn or checked against the forbidden areas.
 - The lead adds wire, resistance and inductance. Turns are taken to lie in the same place, which
   overstates the voltage for several of them.
-- A layout's full current puts 400 mA/m midway between the weakest and the strongest good seat. If
+- A seating's full current puts 400 mA/m midway between its weakest and its strongest good seat. If
   two currents serve equally many seats, the smaller is used.
-- A layout gets its full current if any allowed number of turns fits both ratings. Otherwise it's
-  lowered by the fewest steps of 0.1 dB at which some number does, and has the fewest such turns.
-  If a seat that's good at the full current wouldn't stay good, the layout is rejected.
+- For a given number of turns, each seating is lowered by the fewest steps of 0.1 dB that fit both
+  ratings. That number will do if every seat that's good at the full current stays good. A layout
+  gets the one whose largest reduction is least, and then the fewest. If none will do, it's rejected.
+- With `--one-current`, the full current and its reduction are those for all the seatings' seats as
+  one list, with a seat in it once for each seating that has it. That can leave a seating with no
+  good seat.
 - A reduced layout is ranked like any other, and isn't counted as rejected. Its current, voltage and
-  levels are the reduced ones, in the table too. Only the heading says "Reduced", and by how much.
+  levels are the reduced ones, in the table too. Only the heading, or the block of each seating
+  that's lowered, says "Reduced", and by how much.
 - Levels are rounded to 0.1 dB before they're judged, so -3.0 dB and +3.0 dB are good. One below
   -60 dB prints as "no signal".
 - A listed level is for the printed current. The counts, the spread, the voltage and the ranking are
   for the current before it's rounded, so the spread can be 0.1 dB from that of the listed levels.
-- A layout with no field at any seat counts as rejected.
+- A layout with no field at any seat of some seating counts as rejected.
 - A current or a voltage is printed with two places, or more if that would put it over a rating or
-  over half a percent out. A layout's current also gets more if fewer would need too much voltage,
-  or change any seat's verdict. It's rounded to the nearest, with the fewest places that will do.
-- If a rejected layout is more even than the chosen one, the report says what its full current would
-  need, rounded up.
+  over half a percent out. A seating's current also gets more if fewer would need too much voltage,
+  or change any of its seats' verdicts, or with `--one-current` any in any seating. It's rounded to
+  the nearest, with the fewest places that will do.
+- If a rejected layout is more even than the chosen one, the report says what its largest full
+  current would need, rounded up.
 - Seats that aren't good are listed weakest first. A map cell with several seats shows weak before
   too strong, and too strong before good.
 - A block's seats are numbered from #1, west to east and then south to north.
-- A file is refused if it has an unknown field, no seats, anything outside the room, or two seats at
-  the same place and height. A seat may be in a forbidden area.
+- A file is refused if it has an unknown field, anything outside the room, or a seating with no
+  seats or with two at the same place and height. Shared seats count as part of each seating. A seat
+  may be in a forbidden area.
+- There are 1 to 12 `seatings`, if any. Each needs its `seats`, even if that list is empty. Their
+  names may not repeat, and are compared exactly, so "Lunch" and "lunch" are different.
 - Lengths go up to 1,000 m, and an ear is at least 0.1 m up. Ratings are 0.001 to 1,000, and `mm2`
   is 0.01 to 100. `rows`, `columns` and `max_turns` go up to 1,000.
