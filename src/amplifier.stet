@@ -9,6 +9,10 @@ pub data Amplifier { amps: Rating, volts: Rating }
 // What the amplifier would have to supply.
 pub data Drive { turns: Turns, amps: F64, volts: F64 }
 
+// The ampere-turns of a full current, and of each step that it may go down. The last is the least,
+// and isn't so small that dividing it among the turns would give 0.
+pub type Needs = List<F64> where it.last() is some(least) and it.all(need => 1e-55 <= least <= need)
+
 pub fn Amplifier.can_supply(self, drive: Drive) -> Bool {
   drive.amps <= @amps and drive.volts <= @volts
 }
@@ -42,35 +46,57 @@ pub fn Amplifier.best_drive(self, wire: Wire, load: Load, ampere_turns: F64) -> 
   closest
 }
 
-// Returns the position of the first of `needs`, in ampere-turns, that some number of turns can
-// meet.
-pub fn Amplifier.find_within_reach(self, wire: Wire, load: Load, needs: [F64]) -> Size? {
-  // The last is the least, and isn't so small that dividing it among the turns would give 0.
-  require needs.last() is some(least) and needs.all(need => 1e-55 <= least <= need)
-
-  claim if result is some(at) {
-    at < needs.size and @can_supply(@best_drive(wire, load, needs[at]))
+// Returns the fewest steps down at which it can supply a current, with this many turns.
+pub fn Amplifier.fewest_steps(self, wire: Wire, load: Load, needs: Needs, turns: Turns) -> Size? {
+  claim if result is some(steps) {
+    steps < needs.size and @can_supply(drive_with(wire, load, needs[steps], turns))
   }
 
-  claim every at, need in needs {
-    every turns in 1..=wire.max_turns {
-      if @can_supply(drive_with(wire, load, need, turns)) { result is some(first) and first <= at }
-    }
+  claim every steps, need in needs {
+    if @can_supply(drive_with(wire, load, need, turns)) { result is some(first) and first <= steps }
   }
 
   // If the least is too much, so are the rest. This saves trying each with every number of turns.
   least = needs[needs.size - 1]
-  if not @can_supply(@best_drive(wire, load, least)) {
-    prove every need in needs {
-      every turns in 1..=wire.max_turns { not @can_supply(drive_with(wire, load, need, turns)) }
-    } by {
+  if not @can_supply(drive_with(wire, load, least, turns)) {
+    prove every need in needs { not @can_supply(drive_with(wire, load, need, turns)) } by {
       less_is_no_harder(self, least, need, turns, wire.impedance(load, turns))
     }
 
     return none
   }
 
-  needs.find_where(need => @can_supply(@best_drive(wire, load, need)))
+  needs.find_where(need => @can_supply(drive_with(wire, load, need, turns)))
+}
+
+// Returns the most steps that any of the currents has to go down, or none if one can't go far
+// enough.
+fn Amplifier.largest_reduction(
+  self,
+  wire: Wire,
+  load: Load,
+  currents: [Needs],
+  turns: Turns,
+) -> Size? {
+  var largest: Size = 0
+  for needs in currents {
+    largest = max(largest, try @fewest_steps(wire, load, needs, turns))
+  }
+
+  largest
+}
+
+// Returns the one number of turns for several currents: the one whose largest reduction is least,
+// and then the fewest. Returns none if no number lets it supply them all.
+pub fn Amplifier.best_turns(self, wire: Wire, load: Load, currents: [Needs]) -> Turns? {
+  var best: Turns? = none, least = 0
+  for turns in 1..=wire.max_turns {
+    largest = @largest_reduction(wire, load, currents, turns) else continue
+    if largest == 0 { return turns }
+    if best is none or largest < least { (best, least) = (turns, largest) }
+  }
+
+  best
 }
 
 // How many times larger the ratings would have to be.

@@ -31,9 +31,29 @@ test "no more turns are used than the wire allows" {
   expect drive.turns == 2 and not amplifier.can_supply(drive)
 }
 
+// The turns that several currents get, and how many steps each goes down.
+fn fit(amplifier: Amplifier, load: Load, currents: [Needs]) -> (Int, List<Size>)? {
+  turns = try amplifier.best_turns(wire, load, currents)
+  (turns, currents.filter_map(needs => amplifier.fewest_steps(wire, load, needs, turns)))
+}
+
 test "the first need that's within reach is found, however many turns it takes" {
   amplifier = Amplifier { amps: 4.0, volts: 8.0 }
-  expect amplifier.find_within_reach(wire, one_ohm, [8.0, 4.0]) == 0
-  expect amplifier.find_within_reach(wire, one_ohm, [10.0, 9.0, 8.0]) == 2
-  expect amplifier.find_within_reach(wire, one_ohm, [10.0, 9.0]) is none
+  expect fit(amplifier, one_ohm, [[8.0, 4.0]]) == (2, [0])
+  expect fit(amplifier, one_ohm, [[10.0, 9.0, 8.0]]) == (2, [2])
+  expect fit(amplifier, one_ohm, [[10.0, 9.0]]) is none
+}
+
+test "several currents get the turns whose largest reduction is least" {
+  amplifier = Amplifier { amps: 4.0, volts: 8.0 }
+  expect fit(amplifier, one_ohm, [[3.0, 2.0], [8.0, 4.0]]) == (2, [0, 0])
+  expect fit(amplifier, one_ohm, [[9.0, 8.0, 4.0], [3.0, 2.0]]) == (2, [1, 0])
+}
+
+test "fewer turns come before a smaller reduction that isn't the largest" {
+  expect fit(Amplifier { amps: 4.0, volts: 8.0 }, one_ohm, [[5.0, 4.0], [9.0, 4.0]]) == (1, [1, 1])
+}
+
+test "one current that's out of reach rules out every number of turns" {
+  expect fit(Amplifier { amps: 4.0, volts: 8.0 }, one_ohm, [[3.0], [10.0, 9.0], [3.0]]) is none
 }

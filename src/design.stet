@@ -1,5 +1,5 @@
 // What a layout would do in the hall, and which of several is best.
-import ./amplifier { Amplifier, Drive, drive_with }
+import ./amplifier { Amplifier, Drive, Needs, drive_with }
 import ./circuit { Circuit }
 import ./coverage {
   Coverage, Level, ampere_turns, are_judged_alike, cover, cover_at, has_best_gain, is_count_of,
@@ -109,12 +109,15 @@ pub fn assess(hall: Hall, layout: Layout) -> Design? {
   levels = seat_levels(hall, layout.circuit)
   full = try cover(levels)
   load = hall.wire.load(layout.circuit.segments())
-  needs = List.filled_by(margin(levels, full.gain) + 1, steps => ampere_turns(full.gain - steps))
+  needs: Needs =
+    List.filled_by(margin(levels, full.gain) + 1, steps => ampere_turns(full.gain - steps))
 
   // A rejected layout keeps its full current, to show what a larger amplifier would need.
-  reduction = hall.amplifier.find_within_reach(hall.wire, load, needs) else 0
+  turns = hall.amplifier.best_turns(hall.wire, load, [needs])
+    else hall.amplifier.best_drive(hall.wire, load, needs[0]).turns
+  reduction = hall.amplifier.fewest_steps(hall.wire, load, needs, turns) else 0
   coverage = if reduction == 0 { full } else { cover_at(levels, full.gain - reduction) }
-  drive = hall.amplifier.best_drive(hall.wire, load, needs[reduction])
+  drive = drive_with(hall.wire, load, needs[reduction], turns)
   wire_length = hall.wire.total_length(layout.circuit.length(), drive.turns)
   Design { layout, coverage, drive, reduction, wire_length }
 }
