@@ -13,6 +13,10 @@ pub data Drive { turns: Turns, amps: F64, volts: F64 }
 // and isn't so small that dividing it among the turns would give 0.
 pub type Needs = List<F64> where it.last() is some(least) and it.all(need => 1e-55 <= least <= need)
 
+pub spec fn is_within(drive: Drive, amplifier: Amplifier) -> Bool {
+  drive.amps <= amplifier.amps and drive.volts <= amplifier.volts
+}
+
 pub fn Amplifier.can_supply(self, drive: Drive) -> Bool {
   drive.amps <= @amps and drive.volts <= @volts
 }

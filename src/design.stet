@@ -1,214 +1,226 @@
 // What a layout would do in the hall, and which of several is best.
-import ./amplifier { Amplifier, Drive, Needs, drive_with }
+import ./amplifier { Amplifier, Drive, drive_with, is_within }
 import ./circuit { Circuit }
 import ./coverage {
-  Coverage, Level, ampere_turns, are_judged_alike, cover, cover_at, has_best_gain, is_count_of,
-  is_spread_of, keeps_good_seats, level_of, margin, silence, verdict,
+  Level, Spread, ampere_turns, are_judged_alike, is_count_of, is_spread_of, level_of, silence,
+  verdict,
 }
 import ./field { vertical_field }
 import ./figures { amps_text, read_back }
 import ./hall { Hall, Seat }
 import ./impedance { Turns }
 import ./search { Layout }
+import ./tuning { Tuning, tune }
 
-// A layout with its current and turns. The amplifier may or may not be able to drive it.
+// The sums of the seatings' counts, and the widest of their spreads.
+pub data Total { weak: Size, good: Size, too_strong: Size, spread: Spread }
+
+// A layout with its turns and currents. The amplifier may or may not be able to drive it.
 pub data Design {
   layout: Layout,
-  coverage: Coverage,
-  drive: Drive,
-  reduction: Size,  // how far this current is below the layout's full one, in tenths of a decibel
+  turns: Turns,
+  tunings: List<Tuning>,  // one for each seating
+  total: Total,
   wire_length: Int,
 }
 
-// Each seat's level for one ampere in one turn.
-pub fn seat_levels(hall: Hall, circuit: Circuit) -> List<Level> {
-  claim result.size == hall.seats.size
-  claim every at, seat in hall.seats {
-    result[at] == level_of(vertical_field(circuit.segments(), seat.ear))
+// In each seating, each seat's level for one ampere in one turn.
+pub fn seat_levels(hall: Hall, circuit: Circuit) -> List<List<Level>> {
+  claim result.size == hall.seatings.size
+  claim every at, seating in hall.seatings {
+    result[at].size == seating.seats.size and every index, seat in seating.seats {
+      result[at][index] == level_of(vertical_field(circuit.segments(), seat.ear))
+    }
   }
 
   segments = circuit.segments()
-  hall.seats.map(seat => level_of(vertical_field(segments, seat.ear)))
+  hall.seatings.map(seating => {
+    seating.seats.map(seat => level_of(vertical_field(segments, seat.ear)))
+  })
 }
 
-// What the design's own circuit and gain would ask of the amplifier, with this many turns.
-pub spec fn Design.drive_at(self, hall: Hall, turns: Turns) -> Drive {
-  drive_with(
-    hall.wire,
-    hall.wire.load(@layout.circuit.segments()),
-    ampere_turns(@coverage.gain),
-    turns,
-  )
+spec fn is_total_of(total: Total, tunings: [Tuning]) -> Bool {
+  total.weak == tunings.sum(tuning => tuning.coverage.weak)
+    and total.good == tunings.sum(tuning => tuning.coverage.good)
+    and total.too_strong == tunings.sum(tuning => tuning.coverage.too_strong)
+    and (every tuning in tunings { tuning.coverage.spread <= total.spread })
+    and any tuning in tunings { tuning.coverage.spread == total.spread }
 }
 
-// Whether some allowed number of turns fits both ratings, for these ampere-turns.
-spec fn can_drive(hall: Hall, circuit: Circuit, need: F64) -> Bool {
-  load = hall.wire.load(circuit.segments())
-  any turns in 1..=hall.wire.max_turns {
-    is_within(drive_with(hall.wire, load, need, turns), hall.amplifier)
+fn total_of(tunings: [Tuning]) -> Total {
+  claim is_total_of(result, tunings)
+
+  Total {
+    weak: tunings.sum(tuning => tuning.coverage.weak),
+    good: tunings.sum(tuning => tuning.coverage.good),
+    too_strong: tunings.sum(tuning => tuning.coverage.too_strong),
+    spread: tunings.map(tuning => tuning.coverage.spread).max() else panic("a hall has a seating"),
   }
 }
 
-// Whether all of its figures follow from its own circuit, gain and turns.
+// Whether all of its figures follow from its one circuit and number of turns, and each seating's
+// gain.
 pub spec fn Design.is_consistent(self, hall: Hall) -> Bool {
   opaque
 
   levels = seat_levels(hall, @layout.circuit)
-  is_count_of(@coverage, levels)
-    and is_spread_of(@coverage.spread, levels)
-    and @drive.turns <= hall.wire.max_turns
-    and identical(@drive, @drive_at(hall, @drive.turns))
-    and @wire_length == @drive.turns * @layout.circuit.length() + 2 * hall.wire.lead
+  load = hall.wire.load(@layout.circuit.segments())
+  @tunings.size == hall.seatings.size
+    and (every at, tuning in @tunings {
+      is_count_of(tuning.coverage, levels[at])
+        and is_spread_of(tuning.coverage.spread, levels[at])
+        and identical(
+          tuning.drive,
+          drive_with(hall.wire, load, ampere_turns(tuning.coverage.gain), @turns),
+        )
+    })
+    and is_total_of(@total, @tunings)
+    and @turns <= hall.wire.max_turns
+    and @wire_length == @turns * @layout.circuit.length() + 2 * hall.wire.lead
 }
 
-// Returns none if the layout makes no field at any seat.
+// Returns none if the layout makes no field at any seat of some seating.
 pub fn assess(hall: Hall, layout: Layout) -> Design? {
   claim if result is some(design) {
-    design.coverage.weak + design.coverage.good + design.coverage.too_strong == hall.seats.size
-      and 1 <= design.drive.turns <= hall.wire.max_turns
+    design.total.weak + design.total.good + design.total.too_strong
+        == hall.seatings.sum(seating => seating.seats.size)
+      and 1 <= design.turns <= hall.wire.max_turns
   }
 
   claim if result is some(design) { design.layout == layout and design.is_consistent(hall) }
-  claim if result is some(design) {
-    has_best_gain(design.coverage, seat_levels(hall, layout.circuit))
+  claim (result is none) == any levels in seat_levels(hall, layout.circuit) {
+    every level in levels { level <= silence }
   }
 
-  claim (result is none) == every level in seat_levels(hall, layout.circuit) { level <= silence }
-
-  // It has the fewest turns that the amplifier can drive, if there are any.
+  // So all that `tune` claims of the currents and the turns holds for this circuit.
   claim if result is some(design) {
-    every turns in 1..=hall.wire.max_turns {
-      if is_within(design.drive_at(hall, turns), hall.amplifier) {
-        is_within(design.drive, hall.amplifier) and design.drive.turns <= turns
-      }
-    }
-  }
-
-  // The reduction is from the full current, and costs no good seat.
-  claim if result is some(design) {
-    cover(seat_levels(hall, layout.circuit)) is some(at_full)
-      and design.coverage.gain == at_full.gain - design.reduction
-      and keeps_good_seats(seat_levels(hall, layout.circuit), at_full.gain, design.reduction)
-  }
-
-  // It's only rejected if no step will do, and it's turned down no further than it has to be.
-  claim if result is some(design) and cover(seat_levels(hall, layout.circuit)) is some(at_full) {
-    every gain: Int {
-      if gain <= at_full.gain
-          and keeps_good_seats(seat_levels(hall, layout.circuit), at_full.gain, at_full.gain - gain)
-          and can_drive(hall, layout.circuit, ampere_turns(gain)) {
-        is_within(design.drive, hall.amplifier) and design.coverage.gain >= gain
-      }
-    }
+    tune(hall, hall.wire.load(layout.circuit.segments()), seat_levels(hall, layout.circuit))
+        is some(tunings)
+      and identical(tunings, design.tunings)
   }
 
   claim if result is some(design) {
-    is_within(design.drive, hall.amplifier) or design.reduction == 0
+    design.is_within(hall.amplifier) or every tuning in design.tunings { tuning.reduction == 0 }
   }
 
-  levels = seat_levels(hall, layout.circuit)
-  full = try cover(levels)
   load = hall.wire.load(layout.circuit.segments())
-  needs: Needs =
-    List.filled_by(margin(levels, full.gain) + 1, steps => ampere_turns(full.gain - steps))
+  tunings = try tune(hall, load, seat_levels(hall, layout.circuit))
+  turns = tunings[0].drive.turns
+  total = total_of(tunings)
+  wire_length = hall.wire.total_length(layout.circuit.length(), turns)
+  Design { layout, turns, tunings, total, wire_length }
+}
 
-  // A rejected layout keeps its full current, to show what a larger amplifier would need.
-  turns = hall.amplifier.best_turns(hall.wire, load, [needs])
-    else hall.amplifier.best_drive(hall.wire, load, needs[0]).turns
-  reduction = hall.amplifier.fewest_steps(hall.wire, load, needs, turns) else 0
-  coverage = if reduction == 0 { full } else { cover_at(levels, full.gain - reduction) }
-  drive = drive_with(hall.wire, load, needs[reduction], turns)
-  wire_length = hall.wire.total_length(layout.circuit.length(), drive.turns)
-  Design { layout, coverage, drive, reduction, wire_length }
+pub fn Design.suits(self, amplifier: Amplifier) -> Bool {
+  claim result == @is_within(amplifier)
+
+  @tunings.all(tuning => amplifier.can_supply(tuning.drive))
+}
+
+// The drive of the seating with the largest current.
+pub fn Design.largest_drive(self) -> Drive {
+  @tunings.max_by(tuning => tuning.coverage.gain)?.drive else panic("a hall has a seating")
 }
 
 // The smaller, the more even.
-pub fn Design.unevenness(self) -> (Int, Int) { (-@coverage.good, @coverage.spread) }
+pub fn Design.unevenness(self) -> (Int, Int) { (-@total.good, @total.spread) }
 
 // Of equally even designs, the one with less wire comes first.
 pub fn Design.rank(self) -> ((Int, Int), Int) { (@unevenness(), @wire_length) }
 
-pub spec fn is_within(drive: Drive, amplifier: Amplifier) -> Bool {
-  drive.amps <= amplifier.amps and drive.volts <= amplifier.volts
+pub spec fn Design.is_within(self, amplifier: Amplifier) -> Bool {
+  every tuning in @tunings { is_within(tuning.drive, amplifier) }
 }
 
 // Nobody can hear that one spread of over 60 dB is smaller than another.
-pub spec fn is_as_even(a: Coverage, b: Coverage) -> Bool {
+pub spec fn is_as_even(a: Total, b: Total) -> Bool {
   a.good > b.good or (a.good == b.good and (a.spread <= b.spread or b.spread > 600))
 }
 
 // Whether `a` is more even, or else as even and with no more wire.
 pub spec fn is_as_good(a: Design, b: Design) -> Bool {
-  is_as_even(a.coverage, b.coverage)
-    and (a.wire_length <= b.wire_length or not is_as_even(b.coverage, a.coverage))
+  is_as_even(a.total, b.total)
+    and (a.wire_length <= b.wire_length or not is_as_even(b.total, a.total))
 }
 
 // Returns the most even design that the amplifier can drive.
 pub fn choose(designs: [Design], amplifier: Amplifier) -> Design? {
-  claim (result is none) == every design in designs { not is_within(design.drive, amplifier) }
+  claim (result is none) == every design in designs { not design.is_within(amplifier) }
   claim if result is some(chosen) {
-    is_within(chosen.drive, amplifier)
+    chosen.is_within(amplifier)
       and (any design in designs { identical(design, chosen) })
       and every design in designs {
-        if is_within(design.drive, amplifier) { is_as_good(chosen, design) }
+        if design.is_within(amplifier) { is_as_good(chosen, design) }
       }
   }
 
-  designs.filter(design => amplifier.can_supply(design.drive)).min_by(design => design.rank())
+  designs.filter(design => design.suits(amplifier)).min_by(design => design.rank())
 }
 
 // Whether this current gives each seat the verdict that it was counted under. `fields` has each
 // seat's field for one ampere in one turn.
-fn Design.keeps_verdicts(self, fields: [F64], amps: F64) -> Bool {
+fn keeps_verdicts(tuning: Tuning, fields: [F64], amps: F64) -> Bool {
   fields.all(field => {
-    verdict(level_of(field * amps * F64(@drive.turns))) == verdict(level_of(field) + @coverage.gain)
+    verdict(level_of(field * amps * F64(tuning.drive.turns)))
+      == verdict(level_of(field) + tuning.coverage.gain)
   })
 }
 
-// The current to set, with enough places that rounding it changes no seat's verdict.
-pub fn Design.printed_amps(self, hall: Hall) -> Text {
-  require hall.amplifier.can_supply(@drive)
+// The current to set for each seating, with enough places that rounding it changes no seat's
+// verdict.
+pub fn Design.printed_amps(self, hall: Hall) -> List<Text> {
+  require @suits(hall.amplifier)
 
-  claim result.to_float() is some(amps) and every seat in hall.seats {
-    field = vertical_field(@layout.circuit.segments(), seat.ear)
-    are_judged_alike(level_of(field * amps * F64(@drive.turns)), level_of(field) + @coverage.gain)
+  claim result.size == @tunings.size and every at, tuning in @tunings {
+    result[at].to_float() is some(amps) and every seat in hall.seatings[at].seats {
+      field = vertical_field(@layout.circuit.segments(), seat.ear)
+      are_judged_alike(
+        level_of(field * amps * F64(tuning.drive.turns)),
+        level_of(field) + tuning.coverage.gain,
+      )
+    }
   }
 
   segments = @layout.circuit.segments()
-  fields = hall.seats.map(seat => vertical_field(segments, seat.ear))
-  amps_text(@drive, hall.amplifier, amps => @keeps_verdicts(fields, amps))
+  List.filled_by(@tunings.size, at => {
+    fields = hall.seatings[at].seats.map(seat => vertical_field(segments, seat.ear))
+    tuning = @tunings[at]
+    amps_text(tuning.drive, hall.amplifier, amps => keeps_verdicts(tuning, fields, amps))
+  })
 }
 
 // A seat's level at the printed current.
 pub data Reading { seat: Seat, level: Int }
 
-pub fn Design.readings(self, hall: Hall) -> List<Reading> {
-  require hall.amplifier.can_supply(@drive)
+// For the seating at position `at`, whose current is printed as `amps`.
+pub fn Design.readings(self, hall: Hall, at: Size, amps: Str) -> List<Reading> {
+  require @suits(hall.amplifier), at < @tunings.size == hall.seatings.size
+  proved require amps == @printed_amps(hall)[at]
 
-  claim result.size == hall.seats.size
-  claim every at in 0..result.size { result[at].seat == hall.seats[at] }
+  claim result.size == hall.seatings[at].seats.size
+  claim every index, seat in hall.seatings[at].seats { result[index].seat == seat }
 
   // Each level is what the wire, the turns and the current make, as they're printed.
-  claim @printed_amps(hall).to_float() is some(amps) and every reading in result {
+  claim amps.to_float() is some(current) and every reading in result {
     reading.level == level_of(
-      vertical_field(@layout.circuit.segments(), reading.seat.ear) * amps * F64(@drive.turns)
+      vertical_field(@layout.circuit.segments(), reading.seat.ear) * current * F64(@turns)
     )
   }
 
   // They agree with the counts, which are for the current before it's rounded.
   claim if @is_consistent(hall) {
-    @coverage.weak == result.count(reading => reading.level < -30)
-      and @coverage.good == result.count(reading => -30 <= reading.level <= 30)
-      and @coverage.too_strong == result.count(reading => reading.level > 30)
+    @tunings[at].coverage.weak == result.count(reading => reading.level < -30)
+      and @tunings[at].coverage.good == result.count(reading => -30 <= reading.level <= 30)
+      and @tunings[at].coverage.too_strong == result.count(reading => reading.level > 30)
   } by {
-    counts_agree(result, seat_levels(hall, @layout.circuit), @coverage.gain)
+    counts_agree(result, seat_levels(hall, @layout.circuit)[at], @tunings[at].coverage.gain)
   }
 
-  amps = read_back(@printed_amps(hall))
+  current = read_back(amps)
   segments = @layout.circuit.segments()
-  hall.seats.map(seat => Reading {
+  hall.seatings[at].seats.map(seat => Reading {
     seat,
-    level: level_of(vertical_field(segments, seat.ear) * amps * F64(@drive.turns)),
+    level: level_of(vertical_field(segments, seat.ear) * current * F64(@turns)),
   })
 }
 

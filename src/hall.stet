@@ -7,9 +7,12 @@ import ./impedance { Wire }
 
 pub data Seat { name: Text, ear: Ear }
 
+// One way that the hall is used. A file without `seatings` has just one, with no name.
+pub data Seating { name: Text?, seats: List<Seat> }
+
 pub data Hall {
   room: Area,
-  seats: List<Seat>,
+  seatings: List<Seating>,
   routes: List<Segment>,  // where wire may go, unless it would touch a forbidden area
   forbidden: List<Area>,
   amplifier: Amplifier,

@@ -3,7 +3,7 @@ import json { Json }
 import ./amplifier { Amplifier, Rating }
 import ./field { Ear }
 import ./geometry { Area, Point, Segment, is_aligned }
-import ./hall { Hall, Seat }
+import ./hall { Hall, Seat, Seating }
 import ./impedance { SquareMillimeters, Turns, Wire }
 
 // `path` says where in the file, as in seats[2].at. It's empty for the file as a whole.
@@ -190,7 +190,7 @@ pub fn read(source: [u8]) -> Hall {
   room = Area { low: Point { x: 0, y: 0 }, high: far_corner }
   Hall {
     room,
-    seats: read_seats(room, entry.seats),
+    seatings: [Seating { name: none, seats: read_seats(room, entry.seats) }],
     routes: read_routes(room, entry.routes),
     forbidden: read_forbidden(room, entry.forbidden),
     amplifier: Amplifier { amps: entry.amplifier.amps, volts: entry.amplifier.volts },

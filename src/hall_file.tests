@@ -27,7 +27,7 @@ test "reads every part of a hall" {
   expect hall.wire == Wire { cross_section: 2.5, max_turns: 10, lead: 7000 }
   expect hall.routes == [segment(0, 0, 10_000, 0), segment(10_000, 0, 10_000, 8500)]
   expect hall.forbidden == [area(4000, 0, 6000, 1000)]
-  expect hall.seats.map(seat => (seat.name, seat.ear.over, Int(seat.ear.height))) == [
+  expect hall.seatings[0].seats.map(seat => (seat.name, seat.ear.over, Int(seat.ear.height))) == [
     ("Table #1", point(2000, 3000), 1200),
     ("Table #2", point(2700, 3000), 1200),
     ("Table #3", point(2000, 4500), 1200),

@@ -1,6 +1,6 @@
 // Compares a hall's layouts, and settles on one.
 import parallel
-import ./design { Design, assess, choose, is_as_even, is_as_good, is_within }
+import ./design { Design, assess, choose, is_as_even, is_as_good }
 import ./geometry { Point, is_along, is_on }
 import ./hall { Hall }
 import ./network { Network }
@@ -34,30 +34,30 @@ fn assess_all(hall: Hall, layouts: [Layout]) -> List<Design> {
 fn summarize(hall: Hall, shape: Shape, layouts: [Layout], designs: [Design]) -> Summary {
   claim result.shape == shape and result.compared == layouts.count(layout => layout.shape == shape)
   claim if result.best is some(best) {
-    is_within(best.drive, hall.amplifier) and any design in designs { identical(design, best) }
+    best.is_within(hall.amplifier) and any design in designs { identical(design, best) }
   }
 
   claim if result.best is some(best) { best.layout.shape == shape }
   claim every design in designs {
-    if design.layout.shape == shape and is_within(design.drive, hall.amplifier) {
+    if design.layout.shape == shape and design.is_within(hall.amplifier) {
       result.best is some(best) and is_as_good(best, design)
     }
   }
 
   compared = layouts.count(layout => layout.shape == shape)
   of_shape = designs.filter(design => design.layout.shape == shape)
-  accepted = of_shape.count(design => hall.amplifier.can_supply(design.drive))
+  accepted = of_shape.count(design => design.suits(hall.amplifier))
   Summary { shape, compared, rejected: compared - accepted, best: choose(of_shape, hall.amplifier) }
 }
 
 fn out_of_reach(designs: [Design], chosen: Design?) -> Design? {
   claim if result is some(missed) {
     (any design in designs { identical(design, missed) })
-      and not (chosen is some(ours) and is_as_even(ours.coverage, missed.coverage))
+      and not (chosen is some(ours) and is_as_even(ours.total, missed.total))
   }
 
   claim every design in designs {
-    (result else chosen) is some(ideal) and is_as_even(ideal.coverage, design.coverage)
+    (result else chosen) is some(ideal) and is_as_even(ideal.total, design.total)
   }
 
   most_even = try designs.min_by(design => design.rank())
@@ -71,16 +71,19 @@ spec fn compared_layouts(hall: Hall, max_steps: Size) -> [Layout] {
 
 pub fn lay_out(hall: Hall, max_steps: Size) -> Plan {
   claim if result.chosen is some(chosen) {
-    chosen.drive.amps <= hall.amplifier.amps and chosen.drive.volts <= hall.amplifier.volts
+    every tuning in chosen.tunings {
+      tuning.drive.amps <= hall.amplifier.amps and tuning.drive.volts <= hall.amplifier.volts
+    }
   }
 
   claim if result.chosen is some(chosen) {
-    chosen.coverage.weak + chosen.coverage.good + chosen.coverage.too_strong == hall.seats.size
+    chosen.total.weak + chosen.total.good + chosen.total.too_strong
+      == hall.seatings.sum(seating => seating.seats.size)
   }
 
   claim if result.chosen is some(chosen) { chosen.is_consistent(hall) }
 
-  // So it has the best current that the amplifier allows, and the fewest turns for that, too.
+  // So it has the best currents that the amplifier allows, and the fewest turns for those, too.
   claim if result.chosen is some(chosen) {
     assess(hall, chosen.layout) is some(assessed) and identical(assessed, chosen)
   }
@@ -88,7 +91,7 @@ pub fn lay_out(hall: Hall, max_steps: Size) -> Plan {
   // If the amplifier can drive any layout that the search found, we get one that's at least as
   // even. If it's no more even, it takes no more wire.
   claim every layout in compared_layouts(hall, max_steps) {
-    if assess(hall, layout) is some(design) and is_within(design.drive, hall.amplifier) {
+    if assess(hall, layout) is some(design) and design.is_within(hall.amplifier) {
       result.chosen is some(chosen) and is_as_good(chosen, design)
     }
   }
@@ -107,9 +110,7 @@ pub fn lay_out(hall: Hall, max_steps: Size) -> Plan {
 
   // The report shows each shape's best too, and someone might lay that instead.
   claim every summary in result.summaries {
-    if summary.best is some(best) {
-      is_within(best.drive, hall.amplifier) and best.is_consistent(hall)
-    }
+    if summary.best is some(best) { best.is_within(hall.amplifier) and best.is_consistent(hall) }
   }
 
   claim every summary in result.summaries {
@@ -127,7 +128,7 @@ pub fn lay_out(hall: Hall, max_steps: Size) -> Plan {
     every layout in compared_layouts(hall, max_steps) {
       if layout.shape == summary.shape
           and assess(hall, layout) is some(design)
-          and is_within(design.drive, hall.amplifier) {
+          and design.is_within(hall.amplifier) {
         summary.best is some(best) and is_as_good(best, design)
       }
     }
@@ -137,19 +138,21 @@ pub fn lay_out(hall: Hall, max_steps: Size) -> Plan {
   claim every layout in compared_layouts(hall, max_steps) {
     if assess(hall, layout) is some(design) {
       (result.out_of_reach else result.chosen) is some(ideal)
-        and is_as_even(ideal.coverage, design.coverage)
+        and is_as_even(ideal.total, design.total)
     }
   }
 
   // We're only sent for a larger amplifier if ours won't do, and the result would be more even.
   claim if result.out_of_reach is some(missed) {
     missed.is_consistent(hall)
-      and not is_within(missed.drive, hall.amplifier)
-      and not (result.chosen is some(chosen) and is_as_even(chosen.coverage, missed.coverage))
+      and not missed.is_within(hall.amplifier)
+      and not (result.chosen is some(chosen) and is_as_even(chosen.total, missed.total))
   }
 
-  // And then we're told what the full current needs.
-  claim if result.out_of_reach is some(missed) { missed.reduction == 0 }
+  // And then we're told what the full currents need.
+  claim if result.out_of_reach is some(missed) {
+    every tuning in missed.tunings { tuning.reduction == 0 }
+  }
 
   // These two rest on the check below, and not on a proof of the search.
   claim if result.chosen is some(chosen) {

@@ -1,7 +1,7 @@
 import ./amplifier { Amplifier }
 import ./field { vertical_field }
 import ./geometry { Millimeters, Segment }
-import ./halls { hall_with, seat }
+import ./halls { hall_with, hall_with_seatings, seat }
 import ./shapes { area, point, rectangle, segment }
 
 const plenty = 1_000_000
@@ -28,13 +28,13 @@ test "a route that's drawn as an 8 is laid as a figure-eight" {
     segment(0, 5000, 0, 0),
   ]
   chosen = chosen_for(hall)
-  expect (chosen.layout.shape, chosen.coverage.good) == (:figure_eight, 2)
+  expect (chosen.layout.shape, chosen.total.good) == (:figure_eight, 2)
   expect chosen.layout.circuit.segments() == hall.routes
 }
 
 test "the perimeter wins when someone sits over the crossing" {
   var hall = two_sided_hall()
-  hall.seats.push(seat(10_000, 5000))
+  hall.seatings[0].seats.push(seat(10_000, 5000))
   expect chosen_for(hall).layout.circuit.corners == rectangle(20_000, 10_000).corners
 }
 
@@ -49,15 +49,15 @@ test "a more even layout that needs too much voltage is rejected, and reported" 
   expect plan.chosen?.layout.shape == :perimeter
   expect plan.out_of_reach is some(missed)
     and missed.layout.shape == :figure_eight
-    and missed.drive.volts > 6.75
-    and missed.reduction == 0
+    and missed.largest_drive().volts > 6.75
+    and missed.tunings[0].reduction == 0
 }
 
 test "a more even layout wins, even if it's reduced and the other isn't" {
   hall = Hall { ..two_sided_hall(), amplifier: Amplifier { amps: 10.0, volts: 6.75 } }
   plan = lay_out(hall, plenty)
   expect plan.chosen?.layout.shape == :figure_eight and plan.out_of_reach is none
-  expect plan.summaries.filter_map(summary => summary.best?.reduction) == [0, 2]
+  expect plan.summaries.filter_map(summary => summary.best?.tunings[0].reduction) == [0, 2]
   expect plan.summaries.all(summary => summary.rejected == 0)
 }
 
@@ -71,6 +71,21 @@ test "nothing is chosen if the amplifier can drive nothing" {
 test "a layout that's silent at every seat is rejected" {
   plan = lay_out(hall_with([seat(10_000, 3000), seat(10_000, 5000)]), plenty)
   expect plan.summaries[1].rejected == 1 and plan.out_of_reach is none
+}
+
+test "a layout that's silent in one seating is rejected, however well it serves the others" {
+  hall = hall_with_seatings([two_sided_hall().seatings[0].seats, [seat(10_000, 5000)]])
+  plan = lay_out(hall, plenty)
+  expect plan.summaries[1].rejected == 1 and plan.out_of_reach is none
+}
+
+test "a layout's counts are its seatings' sums, and its spread is the widest" {
+  sides = two_sided_hall().seatings[0].seats
+  chosen = chosen_for(hall_with_seatings([sides, [seat(2000, 5000), seat(10_000, 5000)], sides]))
+  spreads = chosen.tunings.map(tuning => tuning.coverage.spread)
+  expect chosen.layout.circuit.corners == rectangle(20_000, 10_000).corners
+  expect chosen.total.good == 10
+  expect spreads[0] < spreads[1] and chosen.total.spread == spreads[1]
 }
 
 fn ring_around(x: Int, y: Int, half_width: Int, half_length: Int) -> List<Segment> {
@@ -92,7 +107,7 @@ test "a hall with many pillars, and a way past either side of each, still gets a
     }
   }
 
-  expect lay_out(hall, plenty).chosen?.coverage.good == 4
+  expect lay_out(hall, plenty).chosen?.total.good == 4
 }
 
 // Two aisles cross in the middle, where someone sits. Each place has a seat in all four quarters,
@@ -104,7 +119,7 @@ fn quartered_hall(width: Millimeters, length: Millimeters, places: [Point]) -> H
     + [segment(width / 2, 0, width / 2, length), segment(0, length / 2, width, length / 2)]
   for place in places {
     for x in [place.x, width - place.x] {
-      for y in [place.y, length - place.y] { hall.seats.push(seat(x, y)) }
+      for y in [place.y, length - place.y] { hall.seatings[0].seats.push(seat(x, y)) }
     }
   }
 
@@ -115,14 +130,14 @@ test "of two layouts that each leave a seat with no signal, the one with less wi
   var hall = quartered_hall(22_000, 16_000, [point(9000, 5000)])
   hall.amplifier = Amplifier { amps: 2.0, volts: 22.0 }
   chosen = chosen_for(hall)
-  expect (chosen.coverage.good, chosen.wire_length) == (4, 216_000)
+  expect (chosen.total.good, chosen.wire_length) == (4, 216_000)
 }
 
 test "no larger amplifier is suggested just to leave the same seat with no signal" {
   var hall = quartered_hall(24_000, 22_000, [point(1000, 3000), point(7000, 8000)])
   hall.amplifier = Amplifier { amps: 3.0, volts: each(22.0, 30.0) }
   plan = lay_out(hall, plenty)
-  expect plan.chosen?.coverage.good == 8
+  expect plan.chosen?.total.good == 8
   expect plan.out_of_reach is none
 }
 
@@ -141,12 +156,13 @@ test "the chosen current and turns give the seats the field that's counted" (
 
   chosen = lay_out(hall, plenty).chosen else return
   segments = chosen.layout.circuit.segments()
-  fields = hall.seats.map(each_seat => {
-    vertical_field(segments, each_seat.ear).abs() * chosen.drive.amps * F64(chosen.drive.turns)
+  amps_set = chosen.tunings[0].drive.amps
+  fields = hall.seatings[0].seats.map(each_seat => {
+    vertical_field(segments, each_seat.ear).abs() * amps_set * F64(chosen.turns)
   })
 
   // These are 400 mA/m, less and more 3.05 dB, which is where a level stops rounding to 3.0.
-  expect fields.count(field => field < 0.4 * 10.0.pow(-3.05 / 20.0)) == chosen.coverage.weak
-  expect fields.count(field => field > 0.4 * 10.0.pow(3.05 / 20.0)) == chosen.coverage.too_strong
+  expect fields.count(field => field < 0.4 * 10.0.pow(-3.05 / 20.0)) == chosen.total.weak
+  expect fields.count(field => field > 0.4 * 10.0.pow(3.05 / 20.0)) == chosen.total.too_strong
   expect not segments.any(segment => segment.bounds().has(point(spot_x, spot_y)))
 }

@@ -33,8 +33,9 @@ fn columns(rows: [List<Text>]) -> Text {
   unicode.format_table(rows, []).lines().map(line => "  {line}\n").join("")
 }
 
-fn headline(hall: Hall, design: Design) -> Text {
-  (drive, coverage, amplifier) = (design.drive, design.coverage, hall.amplifier)
+fn headline(hall: Hall, design: Design, amps: Str) -> Text {
+  tuning = design.tunings[0]
+  (drive, coverage, amplifier) = (tuning.drive, tuning.coverage, hall.amplifier)
   var wire = "{length_text(design.wire_length)} of {hall.wire.cross_section} mm2 copper"
   if hall.wire.lead > 0 {
     wire += ", including both wires of the {meters(hall.wire.lead)} m lead"
@@ -42,10 +43,10 @@ fn headline(hall: Hall, design: Design) -> Text {
 
   var rows: List<List<Text>> = [
     ["Turns", "{drive.turns}"],
-    ["Current", "{design.printed_amps(hall)} A (the amplifier has {amplifier.amps} A)"],
+    ["Current", "{amps} A (the amplifier has {amplifier.amps} A)"],
   ]
-  if design.reduction > 0 {
-    rows.push(["Reduced", "by {decibels(design.reduction)} to suit the amplifier"])
+  if tuning.reduction > 0 {
+    rows.push(["Reduced", "by {decibels(tuning.reduction)} to suit the amplifier"])
   }
 
   rows += [
@@ -88,11 +89,11 @@ fn summary_row(hall: Hall, summary: Summary) -> List<Text> {
   counts: List<Text> = [summary.shape.title, "{summary.compared}", "{summary.rejected}"]
   best = summary.best else return counts
   counts + [
-    "{best.coverage.good}",
-    spread_text(best.coverage.spread),
-    "{best.drive.turns}",
-    "{best.printed_amps(hall)} A",
-    "{volts_text(best.drive, hall.amplifier)} V",
+    "{best.total.good}",
+    spread_text(best.total.spread),
+    "{best.turns}",
+    "{best.printed_amps(hall)[0]} A",
+    "{volts_text(best.tunings[0].drive, hall.amplifier)} V",
     length_text(best.wire_length),
   ]
 }
@@ -106,31 +107,32 @@ fn comparison(hall: Hall, plan: Plan) -> Text {
 }
 
 fn near_miss(design: Design) -> Text {
-  (drive, coverage) = (design.drive, design.coverage)
+  (drive, total) = (design.largest_drive(), design.total)
   "A larger amplifier could drive a {design.layout.shape.title} with "
-    + "{coverage.good.with_noun("good seat", "good seats")}\n"
-    + "and a spread of {spread_text(coverage.spread)}. With {drive.turns.with_noun("turn", "turns")}, "
+    + "{total.good.with_noun("good seat", "good seats")}\n"
+    + "and a spread of {spread_text(total.spread)}. With {drive.turns.with_noun("turn", "turns")}, "
     + "it needs {need_text(drive.amps)} A and {need_text(drive.volts)} V.\n"
 }
 
 fn design_sections(hall: Hall, design: Design, lists_all_seats: Bool) -> List<Text> {
   // A weak seat always brings a list, which is made from readings that include every weak one.
-  claim if design.is_consistent(hall) and design.coverage.weak > 0 { seat_list called }
+  claim if design.is_consistent(hall) and design.tunings[0].coverage.weak > 0 { seat_list called }
   claim before seat_list(_, listed) {
-    every reading in design.readings(hall) {
+    every reading in design.readings(hall, 0, design.printed_amps(hall)[0]) {
       if reading.level < -30 { listed.has(reading) }
     }
   }
 
-  readings = design.readings(hall)
+  amps = design.printed_amps(hall)[0]
+  readings = design.readings(hall, 0, amps)
   var sections: List<Text> = [
-    headline(hall, design),
+    headline(hall, design, amps),
     directions(design),
     floor_map.draw(hall, design.layout.circuit, readings),
   ]
   if lists_all_seats {
     sections.push(seat_list("All seats", readings))
-  } else if design.coverage.good < readings.size {
+  } else if design.tunings[0].coverage.good < readings.size {
     sections.push(seat_list("Seats that aren't good", troubled(readings)))
   }
 
