@@ -1,0 +1,56 @@
+import random
+import ./amplifier { Amplifier }
+import ./halls { hall_with }
+import ./impedance { Wire }
+
+// With this lead, the second turn lowers the voltage, and later ones raise it.
+const wire = Wire { cross_section: 1.5, max_turns: 4, lead: 50_000 }
+const load = Load { resistance: 0.5, inductance: 50e-6 }
+
+// Tries every step with every number of turns. Returns the turns and each current's steps.
+fn slow_choice(amplifier: Amplifier, levels: [List<Level>]) -> (Int, List<Int>)? {
+  var choices = List<(Int, List<Int>)>()
+  for turns in 1..=wire.max_turns {
+    steps = levels.filter_map(seating => {
+      full = cover(seating)?.gain else panic("these seats have a field")
+      for down in 0..=60 {
+        if seating.any(level => level + full >= -30 and level + full - down < -30) { break }
+        drive = drive_with(wire, load, ampere_turns(full - down), turns)
+        if amplifier.can_supply(drive) { return down }
+      }
+
+      none
+    })
+
+    if steps.size == levels.size { choices.push((turns, steps)) }
+  }
+
+  choices.min_by(((turns, steps)) => (steps.max() else 0, turns))
+}
+
+// One to three seatings of one to three seats, which need 4 to 10 ampere-turns.
+fn random_levels(edit rng: random.Rng) -> List<List<Level>> {
+  List.filled_by(1 + rng.below(3), _ => {
+    List.filled_by(1 + rng.below(3), _ => Level(-120 - rng.below(80)))
+  })
+}
+
+test "the turns and the reductions are those that trying them all would give" (seed: u64) {
+  var rng = random.new(seed)
+  for _ in 0..20 {
+    amplifier = Amplifier { amps: 2.0 + 6.0 * rng.float(), volts: 8.0 + 10.0 * rng.float() }
+    levels = random_levels(edit rng)
+    tunings = tune(Hall { ..hall_with([]), amplifier, wire }, load, levels) else panic("no field")
+    steps: List<Int> = tunings.map(tuning => Int(tuning.reduction))
+    if slow_choice(amplifier, levels) is some((turns, expected)) {
+      expect steps == expected and tunings.all(tuning => tuning.drive.turns == turns)
+    } else {
+      expect steps.sum() == 0 and tunings.any(tuning => not amplifier.can_supply(tuning.drive))
+    }
+  }
+}
+
+test "each seating needs a field at some seat" {
+  expect tune(hall_with([]), load, [[-200], [silence, silence]]) is none
+  expect tune(hall_with([]), load, [[-200], [silence, -200]]) is not none
+}
