@@ -1,6 +1,6 @@
 // Puts a plan into words.
 import unicode
-import ./coverage { Spread, largest_useful_level, verdict }
+import ./coverage { Coverage, Spread, largest_useful_level, verdict }
 import ./design { Design, Reading }
 import ./figures { need_text, volts_text }
 import ./floor_map
@@ -8,6 +8,7 @@ import ./geometry { Point, meters }
 import ./hall { Hall }
 import ./impedance { test_hertz }
 import ./plan { Plan, Summary }
+import ./tuning { Tuning }
 
 const points_per_line = 5
 
@@ -33,28 +34,45 @@ fn columns(rows: [List<Text>]) -> Text {
   unicode.format_table(rows, []).lines().map(line => "  {line}\n").join("")
 }
 
-fn headline(hall: Hall, design: Design, amps: Str) -> Text {
-  tuning = design.tunings[0]
-  (drive, coverage, amplifier) = (tuning.drive, tuning.coverage, hall.amplifier)
+fn counts_text(weak: Size, good: Size, too_strong: Size) -> Text {
+  "{weak} weak, {good} good, {too_strong} too strong"
+}
+
+fn drive_rows(hall: Hall, tuning: Tuning, amps: Str) -> List<List<Text>> {
+  amplifier = hall.amplifier
+  var rows: List<List<Text>> = [["Current", "{amps} A (the amplifier has {amplifier.amps} A)"]]
+  if tuning.reduction > 0 {
+    rows.push(["Reduced", "by {decibels(tuning.reduction)} to suit the amplifier"])
+  }
+
+  volts = volts_text(tuning.drive, amplifier)
+  rows + [["Voltage", "{volts} V at {test_hertz} Hz (it has {amplifier.volts} V)"]]
+}
+
+fn coverage_rows(coverage: Coverage) -> List<List<Text>> {
+  [
+    ["Seats", counts_text(coverage.weak, coverage.good, coverage.too_strong)],
+    ["Spread", "{spread_text(coverage.spread)} from the weakest seat to the strongest"],
+  ]
+}
+
+fn headline(hall: Hall, design: Design, currents: [Text]) -> Text {
   var wire = "{length_text(design.wire_length)} of {hall.wire.cross_section} mm2 copper"
   if hall.wire.lead > 0 {
     wire += ", including both wires of the {meters(hall.wire.lead)} m lead"
   }
 
-  var rows: List<List<Text>> = [
-    ["Turns", "{drive.turns}"],
-    ["Current", "{amps} A (the amplifier has {amplifier.amps} A)"],
-  ]
-  if tuning.reduction > 0 {
-    rows.push(["Reduced", "by {decibels(tuning.reduction)} to suit the amplifier"])
+  // A seating with no name has no block of its own, so its figures go here.
+  var rows: List<List<Text>> = [["Turns", "{design.turns}"]]
+  if hall.seatings[0].name is none {
+    rows += drive_rows(hall, design.tunings[0], currents[0])
+    rows.push(["Wire", wire])
+    rows += coverage_rows(design.tunings[0].coverage)
+  } else {
+    counts = counts_text(design.total.weak, design.total.good, design.total.too_strong)
+    rows += [["Wire", wire], ["Seats", "{counts} in all"]]
   }
 
-  rows += [
-    ["Voltage", "{volts_text(drive, amplifier)} V at {test_hertz} Hz (it has {amplifier.volts} V)"],
-    ["Wire", wire],
-    ["Seats", "{coverage.weak} weak, {coverage.good} good, {coverage.too_strong} too strong"],
-    ["Spread", "{spread_text(coverage.spread)} from the weakest seat to the strongest"],
-  ]
   "Most even layout: {design.layout.shape.title}\n" + columns(rows)
 }
 
@@ -88,12 +106,14 @@ fn troubled(readings: [Reading]) -> List<Reading> {
 fn summary_row(hall: Hall, summary: Summary) -> List<Text> {
   counts: List<Text> = [summary.shape.title, "{summary.compared}", "{summary.rejected}"]
   best = summary.best else return counts
+  currents = best.printed_amps(hall)
+  voltages = best.tunings.map(tuning => volts_text(tuning.drive, hall.amplifier))
   counts + [
     "{best.total.good}",
     spread_text(best.total.spread),
     "{best.turns}",
-    "{best.printed_amps(hall)[0]} A",
-    "{volts_text(best.tunings[0].drive, hall.amplifier)} V",
+    "{currents.join(" / ")} A",
+    "{voltages.join(" / ")} V",
     length_text(best.wire_length),
   ]
 }
@@ -114,26 +134,54 @@ fn near_miss(design: Design) -> Text {
     + "it needs {need_text(drive.amps)} A and {need_text(drive.volts)} V.\n"
 }
 
-fn design_sections(hall: Hall, design: Design, lists_all_seats: Bool) -> List<Text> {
+// The block, the map and the list for the seating at position `at`, whose current is `amps`.
+fn seating_sections(
+  hall: Hall,
+  design: Design,
+  at: Size,
+  amps: Str,
+  lists_all_seats: Bool,
+) -> List<Text> {
+  require design.suits(hall.amplifier), at < design.tunings.size == hall.seatings.size
+  proved require amps == design.printed_amps(hall)[at]
+
   // A weak seat always brings a list, which is made from readings that include every weak one.
-  claim if design.is_consistent(hall) and design.tunings[0].coverage.weak > 0 { seat_list called }
+  claim if design.is_consistent(hall) and design.tunings[at].coverage.weak > 0 { seat_list called }
   claim before seat_list(_, listed) {
-    every reading in design.readings(hall, 0, design.printed_amps(hall)[0]) {
+    every reading in design.readings(hall, at, amps) {
       if reading.level < -30 { listed.has(reading) }
     }
   }
 
-  amps = design.printed_amps(hall)[0]
-  readings = design.readings(hall, 0, amps)
-  var sections: List<Text> = [
-    headline(hall, design, amps),
-    directions(design),
-    floor_map.draw(hall, design.layout.circuit, readings),
-  ]
+  tuning = design.tunings[at]
+  var sections = List<Text>()
+  if hall.seatings[at].name is some(name) {
+    rows = drive_rows(hall, tuning, amps) + coverage_rows(tuning.coverage)
+    sections.push("Seating: {name}\n" + columns(rows))
+  }
+
+  readings = design.readings(hall, at, amps)
+  sections.push(floor_map.draw(hall, design.layout.circuit, readings))
   if lists_all_seats {
     sections.push(seat_list("All seats", readings))
-  } else if design.tunings[0].coverage.good < readings.size {
+  } else if tuning.coverage.good < readings.size {
     sections.push(seat_list("Seats that aren't good", troubled(readings)))
+  }
+
+  sections
+}
+
+fn design_sections(hall: Hall, design: Design, lists_all_seats: Bool) -> List<Text> {
+  // No seating is left out, and each is described for this hall and design.
+  claim every position in 0..hall.seatings.size { seating_sections(at: position) called }
+  claim before seating_sections(described_hall, described, _, _, _) {
+    identical(described_hall, hall) and identical(described, design)
+  }
+
+  currents = design.printed_amps(hall)
+  var sections: List<Text> = [headline(hall, design, currents), directions(design)]
+  for at in 0..hall.seatings.size {
+    sections += seating_sections(hall, design, at, currents[at], lists_all_seats)
   }
 
   sections

@@ -1,4 +1,5 @@
-import ./halls { hall_with, seat }
+import ./amplifier { Amplifier }
+import ./halls { hall_with, hall_with_seatings, seat }
 import ./plan { lay_out }
 
 test "levels are signed, and a canceled field is no signal" {
@@ -18,4 +19,21 @@ test "a search that was cut short isn't reported as a hall with no circuit" {
     "\n\nWith so many routes, only the outermost layouts and those with the fewest bends\n"
       + "were compared. To look further, list fewer routes or raise --effort.\n"
   )
+}
+
+// The first word of each part of the report, for an amplifier that needs no advice.
+fn outline(seated: Hall, lists_all_seats: Bool) -> Text {
+  hall = Hall { ..seated, amplifier: Amplifier { amps: 1000.0, volts: 1000.0 } }
+  report = write(hall, lay_out(hall, 1_000_000), lists_all_seats)
+  report.split_text("\n\n").map(section => section.cut(' ').0).join(" ")
+}
+
+test "each named seating has a block, a map and its own list, even if it's the only one" {
+  (served, troubled) = ([seat(5000, 5000)], [seat(5000, 5000), seat(0, 0)])
+  expect outline(hall_with(troubled), false) == "Most Lay Map Seats The"
+  expect outline(hall_with_seatings([troubled]), false) == "Most Lay Seating: Map Seats The"
+
+  hall = hall_with_seatings([served, troubled])
+  expect outline(hall, false) == "Most Lay Seating: Map Seating: Map Seats The"
+  expect outline(hall, true) == "Most Lay Seating: Map All Seating: Map All The"
 }
