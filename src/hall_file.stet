@@ -40,14 +40,20 @@ data SeatsEntry is Json {
   height: EarHeight = 1.2,
 }
 
-data HallEntry is Json {
+data SeatingEntry is Json { name: Name, seats: List<SeatsEntry> }
+type SeatingEntries = List<SeatingEntry> where 1 <= it.size <= 12, "must have 1 to 12 entries"
+
+data HallEntry {
   room: RoomEntry,
   amplifier: AmplifierEntry,
   wire: WireEntry = WireEntry {},
   routes: List<List<Pair>>,
   forbidden: List<AreaEntry> = [],
-  seats: List<SeatsEntry>,
+  seats: List<SeatsEntry>?,
+  seatings: SeatingEntries?,
 }
+
+HallEntry is Json { null_is_none = false }
 
 fn point_in(room: Area, x: Int, y: Int) -> Point? {
   if 0 <= x <= room.high.x and 0 <= y <= room.high.y { Point { x, y } } else { none }
@@ -146,11 +152,14 @@ fn read_block(room: Area, entry: SeatsEntry, path: Str) -> List<Seat> {
   seats
 }
 
-fn read_seats(room: Area, entries: [SeatsEntry]) -> List<Seat> {
-  // The hall has as many seats as the file lists, and none of them twice.
-  claim if succeeds {
-    result.size == entries.sum(entry => entry.rows * entry.columns)
-  }
+spec fn seats_listed(entries: [SeatsEntry]) -> Int {
+  entries.sum(entry => entry.rows * entry.columns)
+}
+
+// The shared seats come first.
+fn read_seats(room: Area, shared: [SeatsEntry], own: [SeatsEntry], own_path: Str) -> List<Seat> {
+  // The seating has as many seats as the file lists, and none of them twice.
+  claim if succeeds { result.size == seats_listed(shared) + seats_listed(own) }
 
   claim if succeeds {
     every at, seat in result {
@@ -158,15 +167,16 @@ fn read_seats(room: Area, entries: [SeatsEntry]) -> List<Seat> {
     }
   }
 
+  entries = shared + own
   if entries.is_empty() {
-    fail Mistake { path: "seats", reason: "needs at least one seat" }
+    fail Mistake { path: own_path, reason: "needs at least one seat" }
   }
 
   var seats = List<Seat>(), taken = Map<Ear, Size>()
   for index, entry in entries {
     invariant every at, listed in seats { taken.get(listed.ear) == at }
 
-    path = "seats[{index}]"
+    path = if index < shared.size { "seats[{index}]" } else { "{own_path}[{index - shared.size}]" }
     for seat in take read_block(room, entry, path) {
       // A seat that was listed twice would be counted twice.
       if taken.get(seat.ear) is some(other) {
@@ -181,6 +191,29 @@ fn read_seats(room: Area, entries: [SeatsEntry]) -> List<Seat> {
   seats
 }
 
+fn read_seatings(room: Area, shared: [SeatsEntry], entries: [SeatingEntry]) -> List<Seating> {
+  // No seating is dropped or renamed, and each has the shared seats as well as its own.
+  claim if succeeds {
+    result.size == entries.size and every at, entry in entries {
+      result[at].name == entry.name
+        and result[at].seats.size == seats_listed(shared) + seats_listed(entry.seats)
+    }
+  }
+
+  var seatings = List<Seating>()
+  for index, entry in entries {
+    path = "seatings[{index}]"
+    if entries[..index].find_where(other => other.name == entry.name) is some(earlier) {
+      fail Mistake { path: "{path}.name", reason: "is also the name of seatings[{earlier}]" }
+    }
+
+    seats = read_seats(room, shared, entry.seats, "{path}.seats")
+    seatings.push(Seating { name: entry.name, seats })
+  }
+
+  seatings
+}
+
 pub fn read(source: [u8]) -> Hall {
   entry = json.decode_strict<HallEntry>(source, accepts_non_finite: false) catch e {
     fail Mistake { path: e.path, reason: "{e.reason}" }
@@ -188,9 +221,16 @@ pub fn read(source: [u8]) -> Hall {
 
   far_corner = Point { x: entry.room.width.units, y: entry.room.length.units }
   room = Area { low: Point { x: 0, y: 0 }, high: far_corner }
+  seatings: List<Seating> = if entry.seatings is some(named) {
+    read_seatings(room, entry.seats else [], named)
+  } else {
+    listed = entry.seats else fail Mistake { path: "seats", reason: "is needed" }
+    [Seating { name: none, seats: read_seats(room, [], listed, "seats") }]
+  }
+
   Hall {
     room,
-    seatings: [Seating { name: none, seats: read_seats(room, entry.seats) }],
+    seatings,
     routes: read_routes(room, entry.routes),
     forbidden: read_forbidden(room, entry.forbidden),
     amplifier: Amplifier { amps: entry.amplifier.amps, volts: entry.amplifier.volts },

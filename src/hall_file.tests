@@ -76,6 +76,71 @@ test "numbers and names are checked" {
   expect mistake(`8.5},`, `8.5}`) == "must be JSON, but has a syntax error at line 3, column 3"
 }
 
+// Reads a file with these members for its seats. Returns each seating's seats, or the complaint.
+fn seated(members: Str) -> Text {
+  room = `"room": {"width": 9, "length": 9}, "amplifier": {"amps": 4, "volts": 9}, "routes": []`
+  hall = read("\{{room}{members}}") catch e { return e.message() }
+  hall.seatings
+    .map(seating => {
+      "{seating.name else "-"}: {seating.seats.map(seat => seat.name).join(" ")}"
+    })
+    .join(", ")
+}
+
+const piano = `{"name": "Piano", "at": [1, 1]}`
+const table = `{"name": "Table", "at": [4, 4]}`
+
+// The member `seatings`, given each one's name and seats.
+fn seatings(entries: [(Str, Str)]) -> Text {
+  listed = entries.map(((name, seats)) => "\{\"name\": \"{name}\", \"seats\": [{seats}]}")
+  ", \"seatings\": [{listed.join(", ")}]"
+}
+
+fn shared(seats: Str) -> Text { ", \"seats\": [{seats}]" }
+
+test "shared seats come first in every seating, and seatings may use the same place" {
+  expect seated(seatings([("A", table), ("B", ""), ("C", table)]) + shared(piano))
+    == "A: Piano Table, B: Piano, C: Piano Table"
+}
+
+test "the top-level seats are only optional if there are seatings" {
+  expect seated(each("", shared("")) + seatings([("A", table)])) == "A: Table"
+  expect seated(shared(piano)) == "-: Piano"
+  expect seated("") == "seats: is needed"
+  expect seated(shared("")) == "seats: needs at least one seat"
+  expect seated(`, "seats": null`) == "seats: is null"
+}
+
+test "the rules on seats apply within each seating, and a refusal says where" {
+  expect seated(shared(piano) + seatings([("A", table), ("B", "{table}, {piano}")]))
+    == "seatings[1].seats[1]: Piano is in the same place as Piano"
+  expect seated(seatings([("A", "{table}, {table}")]))
+    == "seatings[0].seats[1]: Table is in the same place as Table"
+  expect seated(shared("{piano}, {piano}") + seatings([("A", table)]))
+    == "seats[1]: Piano is in the same place as Piano"
+  expect seated(shared(piano) + seatings([("A", ""), ("B", table.replace("4]", "10]"))]))
+    == "seatings[1].seats[0]: Table is outside the room"
+  expect seated(each("", shared("")) + seatings([("A", table), ("B", "")]))
+    == "seatings[1].seats: needs at least one seat"
+  expect seated(shared(piano) + `, "seatings": [{"name": "A"}]`) == "seatings[0].seats: is needed"
+}
+
+test "a seating's name is checked like a seat's, and may not repeat" {
+  expect seated(seatings([("A", table), ("a", table), ("A", piano)]))
+    == "seatings[2].name: is also the name of seatings[0]"
+  expect seated(seatings([("A", table), (" ", table)])) == "seatings[1].name: can't be blank"
+  expect seated(seatings([(`A\nB`, table)])) == "seatings[0].name: can't have control characters"
+}
+
+test "there are 1 to 12 seatings" {
+  names = List.filled_by(13, at => "S{at}")
+  entries = names.map(name => (name[..], table[..]))
+  expect seated(seatings(entries[..12])).ends_with("S11: Table")
+  expect seated(shared(piano) + seatings(entries[..each(0, 13)]))
+    == "seatings: must have 1 to 12 entries"
+  expect seated(shared(piano) + `, "seatings": null`) == "seatings: is null"
+}
+
 test "a damaged file is read or refused, without a panic" (position: u16, new_byte: u8?) {
   var source = copy sample.bytes
   at = Int(position) % source.size

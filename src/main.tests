@@ -3,6 +3,9 @@ import server/scenarios { CommandResult, run_command, start_command }
 
 const lunch: [u8] = embed "../examples/lunch.json"
 const lunch_report: [u8] = embed "../examples/lunch.txt"
+const seatings: [u8] = embed "../examples/seatings.json"
+const seatings_report: [u8] = embed "../examples/seatings.txt"
+const cases = embed "../test/cases/"
 
 fn with_tool(scene: fn()) {
   scenarios.run(main, autostart: false, files: [("lunch.json", lunch.utf8_lossy())], scene)
@@ -198,6 +201,56 @@ test "permitting a fine grid as well doesn't lose the loop around the hall" with
     printed = run_changed(`"routes": [`, routes).stdout
     counts = printed.lines()[5]
     expect counts.contains(" 43 good") or counts.contains(" 44 good")
+  })
+}
+
+test "one loop serves both a lunch and a dance" with scenarios {
+  with_tool(() => {
+    expect run_command("", input: seatings.utf8_lossy())
+      == CommandResult { stdout: seatings_report.utf8_lossy() }
+  })
+}
+
+fn case_file(name: Str) -> Text {
+  (_, contents) = cases.first_where(file => file.0 == name) else panic("no such case")
+  contents.utf8_lossy()
+}
+
+// Runs the command on a hall in test/cases/, and expects the report that's beside it.
+fn check_case(name: Str, options: Str = "", exit_code: u8 = 0) {
+  with_tool(() => {
+    expect run_command(options, input: case_file("{name}.json"))
+      == CommandResult { exit_code, stdout: case_file("{name}.txt") }
+  })
+}
+
+test "only the seating that needs it is turned down" with scenarios { check_case("one_reduced") }
+
+test "the most good seats in all win, even if some dancers are weak" with scenarios {
+  check_case("weak_dancers")
+}
+
+test "a shared seat is counted and listed in each seating" with scenarios {
+  check_case("shared_seat", "--all-seats")
+}
+
+test "advice on a larger amplifier is for the largest full current" with scenarios {
+  check_case("too_small", exit_code: 1)
+}
+
+test "a bad seating exits with 2, and says where" with scenarios {
+  with_tool(() => {
+    hall = case_file("shared_seat.json")
+    expect run_command("", input: hall.replace(`"Rest", "at": [4, 4]`, `"Caller", "at": [10, 2]`))
+      == CommandResult {
+        exit_code: 2,
+        stderr: "hearing-loop: seatings[1].seats[1]: Caller is in the same place as Piano\n",
+      }
+
+    expect run_command("", input: hall.replace("Dance", "Bingo")) == CommandResult {
+      exit_code: 2,
+      stderr: "hearing-loop: seatings[1].name: is also the name of seatings[0]\n",
+    }
   })
 }
 
