@@ -105,16 +105,16 @@ pub spec fn is_spread_of(spread: Int, levels: [Level]) -> Bool {
     and spread == min(strongest - weakest, 601)
 }
 
-// Whether no other current would make more seats good.
-pub spec fn has_best_gain(coverage: Coverage, levels: [Level]) -> Bool {
-  every from: Int { seats_between(levels, from, from + 60) <= coverage.good }
+// Whether no other current would make more than `good` seats good.
+pub spec fn has_best_gain(good: Int, levels: [Level]) -> Bool {
+  every from: Int { seats_between(levels, from, from + 60) <= good }
 }
 
 // `levels` has each seat's level for one ampere in one turn. Returns none if no current would help.
 pub fn cover(levels: [Level]) -> Coverage? {
   claim if result is some(coverage) { is_count_of(coverage, levels) }
   claim if result is some(coverage) { is_spread_of(coverage.spread, levels) }
-  claim if result is some(coverage) { has_best_gain(coverage, levels) }
+  claim if result is some(coverage) { has_best_gain(coverage.good, levels) }
   claim (result is none) == every level in levels { level <= silence }
 
   cover_at(levels, try best_gain(levels))

@@ -181,11 +181,26 @@ pub fn Design.printed_amps(self, hall: Hall) -> List<Text> {
     }
   }
 
+  claim if hall.has_one_current {
+    every amps in result { amps == result[0] }
+  }
+
   segments = @layout.circuit.segments()
+  fields = hall.seatings.map(seating => {
+    seating.seats.map(seat => vertical_field(segments, seat.ear))
+  })
+
+  if hall.has_one_current {
+    text = amps_text(@tunings[0].drive, hall.amplifier, amps => {
+      every at, tuning in @tunings { keeps_verdicts(tuning, fields[at], amps) }
+    })
+
+    return List.filled(@tunings.size, text)
+  }
+
   List.filled_by(@tunings.size, at => {
-    fields = hall.seatings[at].seats.map(seat => vertical_field(segments, seat.ear))
     tuning = @tunings[at]
-    amps_text(tuning.drive, hall.amplifier, amps => keeps_verdicts(tuning, fields, amps))
+    amps_text(tuning.drive, hall.amplifier, amps => keeps_verdicts(tuning, fields[at], amps))
   })
 }
 

@@ -17,6 +17,7 @@ pub data Hall {
   forbidden: List<Area>,
   amplifier: Amplifier,
   wire: Wire,
+  has_one_current: Bool = false,  // whether every seating has to get the same current
 }
 
 pub fn Hall.permits(self, circuit: Circuit) -> Bool {

@@ -2,6 +2,7 @@
 import cli
 import io
 import system
+import ./hall { Hall }
 import ./hall_file
 import ./plan
 import ./report
@@ -15,6 +16,7 @@ type Effort = Int where 1 <= it <= 20
 data Options {
   file: cli.File?,
   all_seats: Bool,     // list the level at every seat
+  one_current: Bool,   // give every seating the same current
   effort: Effort = 1,  // search N times as far, if there are too many layouts to compare
 }
 
@@ -27,7 +29,9 @@ fn report_error(exit_code: u8, message: Str) -> u8 {
 fn main() -> u8 {
   // A report is only written for the hall that was read, and the plan that was made for it.
   claim before report.write(reported_hall, reported_plan, _) {
-    (any hall_file.read(_) returned read_hall { identical(read_hall, reported_hall) })
+    (any hall_file.read(_) returned read_hall {
+      identical(Hall { ..read_hall, has_one_current: reported_hall.has_one_current }, reported_hall)
+    })
       and any plan.lay_out(planned_hall, _) returned made {
         identical(planned_hall, reported_hall) and identical(made, reported_plan)
       }
@@ -38,7 +42,8 @@ fn main() -> u8 {
     return report_error(2, "{e}")
   }
 
-  hall = hall_file.read(source) catch mistake { return report_error(2, mistake.message()) }
+  var hall = hall_file.read(source) catch mistake { return report_error(2, mistake.message()) }
+  hall.has_one_current = options.one_current
   outcome = plan.lay_out(hall, options.effort * steps_per_effort)
   io.with_stdout(print => print(report.write(hall, outcome, options.all_seats))) catch e {
     return report_error(3, "the output is incomplete: {e.text()}")

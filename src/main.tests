@@ -238,6 +238,34 @@ test "advice on a larger amplifier is for the largest full current" with scenari
   check_case("too_small", exit_code: 1)
 }
 
+test "--one-current gives every seating the same current" with scenarios {
+  check_case("one_current", "--one-current")
+}
+
+test "--one-current changes nothing in a file without seatings" with scenarios {
+  with_tool(() => {
+    expect run_command("lunch.json --one-current") == run_command("lunch.json")
+  })
+}
+
+test "one current gets the places that any seating's verdicts need" with scenarios {
+  with_tool(() => {
+    hall = `
+      {
+        "room": {"width": 12, "length": 8}, "amplifier": {"amps": 3, "volts": 20},
+        "routes": [[[0, 0], [12, 0], [12, 8], [0, 8], [0, 0]]],
+        "seatings": [
+          {"name": "A", "seats": [{"name": "Middle", "at": [6, 4]}]},
+          {"name": "B", "seats": [{"name": "Corner", "at": [0.3, 0.2]}]}
+        ]
+      }
+      `
+    printed = run_command("--one-current", input: hall).stdout
+    expect printed.count("  Current  2.152 A (the amplifier has 3 A)\n") == 2
+    expect printed.contains("2     0.0 dB  3      2.152 A  14.36 V  120.0 m\n")
+  })
+}
+
 test "a bad seating exits with 2, and says where" with scenarios {
   with_tool(() => {
     hall = case_file("shared_seat.json")

@@ -108,12 +108,13 @@ fn summary_row(hall: Hall, summary: Summary) -> List<Text> {
   best = summary.best else return counts
   currents = best.printed_amps(hall)
   voltages = best.tunings.map(tuning => volts_text(tuning.drive, hall.amplifier))
+  shown = if hall.has_one_current { 1 } else { currents.size }
   counts + [
     "{best.total.good}",
     spread_text(best.total.spread),
     "{best.turns}",
-    "{currents.join(" / ")} A",
-    "{voltages.join(" / ")} V",
+    "{currents[..shown].join(" / ")} A",
+    "{voltages[..shown].join(" / ")} V",
     length_text(best.wire_length),
   ]
 }

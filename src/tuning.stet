@@ -22,6 +22,17 @@ fn span_of(levels: [Level]) -> Span {
   Span { full: at_full.gain, margin: margin(levels, at_full.gain) }
 }
 
+// A seat is in it once for each seating that has it.
+fn as_one_list(levels: [List<Level>]) -> List<Level> { levels.flat_map(seating => seating) }
+
+fn spans_for(hall: Hall, levels: [List<Level>]) -> List<Span> {
+  if hall.has_one_current {
+    return List.filled(levels.size, span_of(as_one_list(levels)))
+  }
+
+  levels.map(seating => span_of(seating))
+}
+
 fn Span.needs(self) -> Needs {
   List.filled_by(@margin + 1, steps => ampere_turns(@full - steps))
 }
@@ -42,6 +53,11 @@ fn fit(hall: Hall, load: Load, currents: [Needs]) -> (Turns, List<Size>) {
   // A rejected layout keeps its full currents, to show what a larger amplifier would need.
   largest = currents.map(needs => needs[0]).max() else panic("a hall has a seating")
   (amplifier.best_drive(wire, load, largest).turns, List.filled(currents.size, Size(0)))
+}
+
+// The levels that decide the current of the seating at position `at`.
+spec fn deciding(hall: Hall, levels: [List<Level>], at: Int) -> [Level] {
+  if hall.has_one_current { as_one_list(levels) } else { levels[at] }
 }
 
 spec fn fits(hall: Hall, load: Load, gain: Int, turns: Turns) -> Bool {
@@ -79,14 +95,21 @@ pub fn tune(hall: Hall, load: Load, levels: [List<Level>]) -> List<Tuning>? {
   }
 
   // No other current would give a seating more good seats.
-  claim if result is some(tunings) {
-    every at, tuning in tunings { has_best_gain(tuning.coverage, levels[at]) }
+  claim if result is some(tunings) and not hall.has_one_current {
+    every at, tuning in tunings { has_best_gain(tuning.coverage.good, levels[at]) }
+  }
+
+  // With one current, no other would give more good seats in all.
+  claim if result is some(tunings) and hall.has_one_current {
+    (every tuning in tunings {
+      identical(tuning.drive, tunings[0].drive) and tuning.reduction == tunings[0].reduction
+    }) and has_best_gain(tunings.sum(tuning => tuning.coverage.good), as_one_list(levels))
   }
 
   // A reduction is from the full current, and costs no good seat.
   claim if result is some(tunings) {
     every at, tuning in tunings {
-      cover(levels[at]) is some(at_full)
+      cover(deciding(hall, levels, at)) is some(at_full)
         and tuning.coverage.gain == at_full.gain - tuning.reduction
         and keeps_good_seats(levels[at], at_full.gain, tuning.reduction)
     }
@@ -108,7 +131,9 @@ pub fn tune(hall: Hall, load: Load, levels: [List<Level>]) -> List<Tuning>? {
   claim if result is some(tunings) {
     every turns in 1..=hall.wire.max_turns {
       every most: Size {
-        if every seating in levels { will_do(hall, load, seating, turns, most) } {
+        if every at in 0..levels.size {
+          will_do(hall, load, deciding(hall, levels, at), turns, most)
+        } {
           every tuning in tunings {
             is_within(tuning.drive, hall.amplifier)
               and (tuning.reduction, tuning.drive.turns) <= (most, turns)
@@ -136,7 +161,7 @@ pub fn tune(hall: Hall, load: Load, levels: [List<Level>]) -> List<Tuning>? {
 
   if levels.any(seating => seating.all(level => level <= silence)) { return none }
 
-  spans = levels.map(seating => span_of(seating))
+  spans = spans_for(hall, levels)
   currents = spans.map(span => span.needs())
   (turns, reductions) = fit(hall, load, currents)
   List.filled_by(levels.size, at => Tuning {

@@ -51,6 +51,29 @@ test "the turns and the reductions are those that trying them all would give" (s
 }
 
 test "each seating needs a field at some seat" {
-  expect tune(hall_with([]), load, [[-200], [silence, silence]]) is none
-  expect tune(hall_with([]), load, [[-200], [silence, -200]]) is not none
+  hall = Hall { ..hall_with([]), has_one_current: each(false, true) }
+  expect tune(hall, load, [[-200], [silence, silence]]) is none
+  expect tune(hall, load, [[-200], [silence, -200]]) is not none
+}
+
+test "one current is the one that all the seats would get as a single seating" (seed: u64) {
+  var rng = random.new(seed)
+  for _ in 0..20 {
+    amplifier = Amplifier { amps: 2.0 + 6.0 * rng.float(), volts: 8.0 + 10.0 * rng.float() }
+    hall = Hall { ..hall_with([]), amplifier, wire }
+    levels = random_levels(edit rng)
+    some([single]) = tune(hall, load, [levels.flat_map(seating => seating)]) else panic("no field")
+    tunings = tune(Hall { ..hall, has_one_current: true }, load, levels) else panic("no field")
+    for tuning in tunings {
+      expect (tuning.drive, tuning.reduction) == (single.drive, single.reduction)
+    }
+
+    expect tunings.sum(tuning => tuning.coverage.good) == single.coverage.good
+  }
+}
+
+test "one current counts a shared seat in each seating, and may leave a seating no good seat" {
+  hall = Hall { ..hall_with([]), has_one_current: true }
+  tunings = tune(hall, load, [[-200], [-200], [-200], [-100, -100]]) else panic("no field")
+  expect tunings.map(tuning => tuning.coverage.good) == [1, 1, 1, 0]
 }
