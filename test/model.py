@@ -196,3 +196,60 @@ def assess(hall, runs):
     gain = math.ceil(-(min(good) + max(good)) / 2)
     spread = min(max(levels) - min(levels), 601)
     return Design(len(good), spread, gain, impedances(hall, runs), fields)
+
+
+@dataclass(eq=False)
+class Wiring:
+    """One layout, for several seatings."""
+    seatings: list  # each as a Design of its own
+    deciders: list  # for each seating, the Design whose seats decide its current
+
+    def verdicts(self):
+        return [own.verdicts(decider.ampere_turns(0))
+                for own, decider in zip(self.seatings, self.deciders)]
+
+    @functools.cached_property
+    def good(self):
+        return sum(self.verdicts(), []).count("good")
+
+    @property
+    def spread(self):
+        return max(own.spread for own in self.seatings)
+
+    def unevenness(self):
+        return -self.good, self.spread
+
+    def drive(self, steps, turns):
+        """For the largest current."""
+        return max(self.deciders, key=lambda decider: decider.gain).drive(steps, turns)
+
+    def drive_for(self, amplifier):
+        """Each seating's drive, or None if no number of turns will do."""
+        return self.drives_within(amplifier["amps"], amplifier["volts"])
+
+    @functools.lru_cache(maxsize=10_000)
+    def drives_within(self, amps, volts):
+        def lowered(decider, turns):
+            drives = (decider.drive(steps, turns) for steps in decider.allowed_steps)
+            return next((each for each in drives if each.amps <= amps and each.volts <= volts), None)
+
+        choices = [[lowered(decider, turns) for decider in self.deciders]
+                   for turns in self.seatings[0].ohms]
+        return min(filter(all, choices), default=None,
+                   key=lambda drives: (max(drive.steps for drive in drives), drives[0].turns))
+
+
+def seats_in(hall):
+    """Each seating's seats, with the shared ones first."""
+    return [hall.get("seats", []) + seating["seats"] for seating in hall["seatings"]]
+
+
+def assess_seatings(hall, runs, one_current):
+    """None if some seating has no field at any seat."""
+    seatings = [assess({**hall, "seats": seats}, runs) for seats in seats_in(hall)]
+    if not all(seatings):
+        return None
+    if one_current:
+        together = assess({**hall, "seats": sum(seats_in(hall), [])}, runs)
+        return Wiring(seatings, [together] * len(seatings))
+    return Wiring(seatings, seatings)

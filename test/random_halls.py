@@ -89,9 +89,8 @@ def rounding_of(figure):
     return 0.005 * min(figure / 0.995, 1)
 
 
-def current_text(design, amplifier):
+def current_text(design, amplifier, drive):
     """The nearest figure, with the fewest places that keep the ratings and each seat's verdict."""
-    drive = design.drive_for(amplifier)
     turns, amps, volts = drive.turns, drive.amps, drive.volts
     for places in range(2, 20):
         shown = round(amps, places)
@@ -118,7 +117,8 @@ def seat_rows(report):
 
 def check_map(hall, verdicts, report):
     """There's a W within a cell of each weak seat, and nowhere else."""
-    rows = [line[2:] for line in reversed(report.split("\n\n")[2].splitlines()[1:-1])]
+    [drawing] = [part for part in report.split("\n\n") if part.startswith("Map of")]
+    rows = [line[2:] for line in reversed(drawing.splitlines()[1:-1])]
     marks = [(x, y) for y, row in enumerate(rows) for x, mark in enumerate(row) if mark == "W"]
     cell = math.ceil(max(in_millimeters(*hall["room"].values())) / 72) / 1000
     weak = [(seat["at"][0] / cell, seat["at"][1] / (2 * cell))
@@ -179,7 +179,7 @@ def check_layout(hall, report, most_even):
     assert turns == drive.turns
     reduced = [f"  Reduced  by {drive.steps / 10} dB to suit the amplifier"] if drive.steps else []
     assert re.findall(r".*Reduced.*", report) == reduced
-    assert f"Current  {current_text(design, hall['amplifier'])} (" in report
+    assert f"Current  {current_text(design, hall['amplifier'], drive)} (" in report
     assert f"Spread   {spread_text(design)} from" in report
     for printed, exact in zip((amps, volts), (drive.amps, drive.volts)):
         assert abs(printed - exact) <= rounding_of(printed)
@@ -199,7 +199,7 @@ def drivable(hall, designs):
 
 def is_row_of(design, amplifier, turns, current, voltage):
     drive, volts = design.drive_for(amplifier), float(voltage.split()[0])
-    return ((int(turns), current) == (drive.turns, current_text(design, amplifier))
+    return ((int(turns), current) == (drive.turns, current_text(design, amplifier, drive))
             and abs(volts - drive.volts) <= rounding_of(volts))
 
 
