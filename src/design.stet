@@ -154,7 +154,9 @@ pub fn choose(designs: [Design], amplifier: Amplifier) -> Design? {
       }
   }
 
-  designs.filter(design => design.suits(amplifier)).min_by(design => design.rank())
+  // A filter would copy every design, and there can be millions.
+  best = try designs.min_by(design => (not design.suits(amplifier), design.rank()))
+  if best.suits(amplifier) { best } else { none }
 }
 
 // Whether this current gives each seat the verdict that it was counted under. `fields` has each
