@@ -73,15 +73,34 @@ pub fn Amplifier.fewest_steps(self, wire: Wire, load: Load, needs: Needs, turns:
   needs.find_where(need => @can_supply(drive_with(wire, load, need, turns)))
 }
 
+// Whether it can supply each of the currents with this many turns, at most `most` steps down.
+pub spec fn Amplifier.can_meet(
+  self,
+  wire: Wire,
+  load: Load,
+  currents: [Needs],
+  turns: Turns,
+  most: Int,
+) -> Bool {
+  every needs in currents {
+    @fewest_steps(wire, load, needs, turns) is some(steps) and steps <= most
+  }
+}
+
 // Returns the most steps that any of the currents has to go down, or none if one can't go far
 // enough.
-fn Amplifier.largest_reduction(
+pub fn Amplifier.largest_reduction(
   self,
   wire: Wire,
   load: Load,
   currents: [Needs],
   turns: Turns,
 ) -> Size? {
+  claim if result is some(largest) { @can_meet(wire, load, currents, turns, largest) }
+  claim every most: Size {
+    if @can_meet(wire, load, currents, turns, most) { result is some(largest) and largest <= most }
+  }
+
   var largest: Size = 0
   for needs in currents {
     largest = max(largest, try @fewest_steps(wire, load, needs, turns))
@@ -93,8 +112,27 @@ fn Amplifier.largest_reduction(
 // Returns the one number of turns for several currents: the one whose largest reduction is least,
 // and then the fewest. Returns none if no number lets it supply them all.
 pub fn Amplifier.best_turns(self, wire: Wire, load: Load, currents: [Needs]) -> Turns? {
+  claim if result is some(best) { best <= wire.max_turns }
+  claim every turns in 1..=wire.max_turns {
+    if @largest_reduction(wire, load, currents, turns) is some(largest) {
+      result is some(best)
+        and @largest_reduction(wire, load, currents, best) is some(least)
+        and (least, best) <= (largest, turns)
+    }
+  }
+
   var best: Turns? = none, least = 0
   for turns in 1..=wire.max_turns {
+    invariant if best is some(so_far) {
+      so_far < turns and least > 0 and @largest_reduction(wire, load, currents, so_far) == least
+    }
+
+    invariant every tried in 1..turns {
+      if @largest_reduction(wire, load, currents, tried) is some(largest) {
+        best is some(so_far) and (least, so_far) <= (largest, tried)
+      }
+    }
+
     largest = @largest_reduction(wire, load, currents, turns) else continue
     if largest == 0 { return turns }
     if best is none or largest < least { (best, least) = (turns, largest) }

@@ -65,7 +65,7 @@ pub spec fn Design.is_consistent(self, hall: Hall) -> Bool {
 
   levels = seat_levels(hall, @layout.circuit)
   load = hall.wire.load(@layout.circuit.segments())
-  @tunings.size == hall.seatings.size
+  @tunings.size == hall.seatings.size == levels.size
     and (every at, tuning in @tunings {
       is_count_of(tuning.coverage, levels[at])
         and is_spread_of(tuning.coverage.spread, levels[at])
@@ -162,16 +162,60 @@ pub fn choose(designs: [Design], amplifier: Amplifier) -> Design? {
 // Whether this current gives each seat the verdict that it was counted under. `fields` has each
 // seat's field for one ampere in one turn.
 fn keeps_verdicts(tuning: Tuning, fields: [F64], amps: F64) -> Bool {
+  claim if result {
+    every field in fields {
+      are_judged_alike(
+        level_of(field * amps * F64(tuning.drive.turns)),
+        level_of(field) + tuning.coverage.gain,
+      )
+    }
+  }
+
   fields.all(field => {
     verdict(level_of(field * amps * F64(tuning.drive.turns)))
       == verdict(level_of(field) + tuning.coverage.gain)
   })
 }
 
+fn amps_texts(hall: Hall, tunings: [Tuning], fields: [List<F64>]) -> List<Text> {
+  require fields.size == tunings.size
+
+  claim result.size == tunings.size and every at, tuning in tunings {
+    result[at].to_float() is some(amps) and keeps_verdicts(tuning, fields[at], amps)
+  }
+
+  claim if hall.has_one_current {
+    every amps in result { amps == result[0] }
+  }
+
+  if hall.has_one_current {
+    text = amps_text(tunings[0].drive, hall.amplifier, amps => {
+      every at, tuning in tunings { keeps_verdicts(tuning, fields[at], amps) }
+    })
+
+    prove text.to_float() is some(amps)
+      and every at, tuning in tunings { keeps_verdicts(tuning, fields[at], amps) }
+    return List.filled(tunings.size, text)
+  }
+
+  var texts = List<Text>()
+  for at, tuning in tunings {
+    invariant texts.size == at and every done in 0..at {
+      texts[done].to_float() is some(amps) and keeps_verdicts(tunings[done], fields[done], amps)
+    }
+
+    texts.push(
+      amps_text(tuning.drive, hall.amplifier, amps => keeps_verdicts(tuning, fields[at], amps))
+    )
+  }
+
+  texts
+}
+
 // The current to set for each seating, with enough places that rounding it changes no seat's
 // verdict.
 pub fn Design.printed_amps(self, hall: Hall) -> List<Text> {
-  require @suits(hall.amplifier)
+  require @suits(hall.amplifier), @tunings.size == hall.seatings.size
 
   claim result.size == @tunings.size and every at, tuning in @tunings {
     result[at].to_float() is some(amps) and every seat in hall.seatings[at].seats {
@@ -192,18 +236,13 @@ pub fn Design.printed_amps(self, hall: Hall) -> List<Text> {
     seating.seats.map(seat => vertical_field(segments, seat.ear))
   })
 
-  if hall.has_one_current {
-    text = amps_text(@tunings[0].drive, hall.amplifier, amps => {
-      every at, tuning in @tunings { keeps_verdicts(tuning, fields[at], amps) }
-    })
-
-    return List.filled(@tunings.size, text)
+  prove every at, seating in hall.seatings {
+    fields[at].size == seating.seats.size and every index, seat in seating.seats {
+      identical(fields[at][index], vertical_field(segments, seat.ear))
+    }
   }
 
-  List.filled_by(@tunings.size, at => {
-    tuning = @tunings[at]
-    amps_text(tuning.drive, hall.amplifier, amps => keeps_verdicts(tuning, fields[at], amps))
-  })
+  amps_texts(hall, @tunings, fields)
 }
 
 // A seat's level at the printed current.

@@ -168,12 +168,14 @@ fn read_seats(room: Area, shared: [SeatsEntry], own: [SeatsEntry], own_path: Str
   }
 
   entries = shared + own
+  prove seats_listed(entries) == seats_listed(shared) + seats_listed(own)
   if entries.is_empty() {
     fail Mistake { path: own_path, reason: "needs at least one seat" }
   }
 
   var seats = List<Seat>(), taken = Map<Ear, Size>()
   for index, entry in entries {
+    invariant seats.size == seats_listed(entries[..index])
     invariant every at, listed in seats { taken.get(listed.ear) == at }
 
     path = if index < shared.size { "seats[{index}]" } else { "{own_path}[{index - shared.size}]" }

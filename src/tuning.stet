@@ -1,8 +1,8 @@
 // The one number of turns that a circuit is laid with, and each seating's current.
 import ./amplifier { Drive, Needs, drive_with, is_within }
 import ./coverage {
-  Coverage, Level, ampere_turns, cover, cover_at, has_best_gain, is_count_of, is_spread_of,
-  keeps_good_seats, margin, silence,
+  Coverage, Level, ampere_turns, cover, cover_at, good_seats, has_best_gain, is_count_of,
+  is_spread_of, keeps_good_seats, lowered_is_best, margin, silence,
 }
 import ./hall { Hall }
 import ./impedance { Load, Turns }
@@ -17,7 +17,18 @@ pub data Tuning {
 // The gain of a full current, and how many steps it can go down before that costs a good seat.
 data Span { full: Int, margin: Size }
 
+spec fn is_span_of(span: Span, levels: [Level]) -> Bool {
+  cover(levels) is some(at_full)
+    and span.full == at_full.gain
+    and has_best_gain(good_seats(levels, span.full), levels)
+    and every steps: Size {
+      keeps_good_seats(levels, span.full, steps) == (steps <= span.margin)
+    }
+}
+
 fn span_of(levels: [Level]) -> Span {
+  claim is_span_of(result, levels)
+
   at_full = cover(levels) else panic("some seat has a field")
   Span { full: at_full.gain, margin: margin(levels, at_full.gain) }
 }
@@ -26,6 +37,12 @@ fn span_of(levels: [Level]) -> Span {
 fn as_one_list(levels: [List<Level>]) -> List<Level> { levels.flat_map(seating => seating) }
 
 fn spans_for(hall: Hall, levels: [List<Level>]) -> List<Span> {
+  claim result.size == levels.size
+  claim every at, span in result { is_span_of(span, deciding(hall, levels, at)) }
+  claim if hall.has_one_current {
+    every span in result { span == result[0] }
+  }
+
   if hall.has_one_current {
     return List.filled(levels.size, span_of(as_one_list(levels)))
   }
@@ -33,35 +50,106 @@ fn spans_for(hall: Hall, levels: [List<Level>]) -> List<Span> {
   levels.map(seating => span_of(seating))
 }
 
+spec fn Span.has_steps(self, needs: [F64]) -> Bool {
+  needs.size == @margin + 1
+    and Int.min_value() <= @full - @margin
+    and every gain in @full - @margin..=@full { identical(needs[@full - gain], ampere_turns(gain)) }
+}
+
 fn Span.needs(self) -> Needs {
+  claim @has_steps(result)
+
   List.filled_by(@margin + 1, steps => ampere_turns(@full - steps))
 }
 
-// Returns the turns, and how many steps each current goes down.
-fn fit(hall: Hall, load: Load, currents: [Needs]) -> (Turns, List<Size>) {
+spec fn fits(hall: Hall, load: Load, gain: Int, turns: Turns) -> Bool {
+  is_within(drive_with(hall.wire, load, ampere_turns(gain), turns), hall.amplifier)
+}
+
+// Whether some gain in the span, at most `most` steps down, fits both ratings.
+spec fn Span.reaches(self, hall: Hall, load: Load, turns: Turns, most: Int) -> Bool {
+  any gain: Int {
+    @full - min(most, @margin) <= gain <= @full and fits(hall, load, gain, turns)
+  }
+}
+
+// The turns, and how many steps each current goes down.
+data Fit { turns: Turns, reductions: List<Size> }
+
+fn fit(hall: Hall, load: Load, spans: [Span]) -> Fit {
+  claim result.turns <= hall.wire.max_turns and result.reductions.size == spans.size
+  claim every at, span in spans { result.reductions[at] <= span.margin }
+  claim every at, span in spans {
+    if span == spans[0] { result.reductions[at] == result.reductions[0] }
+  }
+
+  claim every at, span in spans {
+    not span.reaches(hall, load, result.turns, result.reductions[at] - 1)
+  }
+
+  claim (every at, span in spans {
+    fits(hall, load, span.full - result.reductions[at], result.turns)
+  }) or every reduction in result.reductions { reduction == 0 }
+
+  claim every turns in 1..=hall.wire.max_turns {
+    every most: Size {
+      if every span in spans { span.reaches(hall, load, turns, most) } {
+        every at, span in spans {
+          fits(hall, load, span.full - result.reductions[at], result.turns)
+            and (result.reductions[at], result.turns) <= (most, turns)
+        }
+      }
+    }
+  }
+
+  currents = spans.map(span => span.needs())
+  prove every at, span in spans { span.has_needs(hall, load, currents[at]) } by {
+    needs_are_steps(hall, load, span, currents[at])
+  }
+
+  prove every turns in 1..=hall.wire.max_turns {
+    every most: Size {
+      if every span in spans { span.reaches(hall, load, turns, most) } {
+        hall.amplifier.can_meet(hall.wire, load, currents, turns, most)
+      }
+    }
+  }
+
   (amplifier, wire) = (hall.amplifier, hall.wire)
   if amplifier.best_turns(wire, load, currents) is some(turns) {
-    return (
-      turns,
-      currents.map(needs => {
-        amplifier.fewest_steps(wire, load, needs, turns)
-          else panic("these turns suit every current")
-      }),
-    )
+    reductions = currents.map(needs => {
+      amplifier.fewest_steps(wire, load, needs, turns) else panic("these turns suit every current")
+    })
+
+    return Fit { turns, reductions }
   }
 
   // A rejected layout keeps its full currents, to show what a larger amplifier would need.
   largest = currents.map(needs => needs[0]).max() else panic("a hall has a seating")
-  (amplifier.best_drive(wire, load, largest).turns, List.filled(currents.size, Size(0)))
+  turns = amplifier.best_drive(wire, load, largest).turns
+  Fit { turns, reductions: List.filled(currents.size, Size(0)) }
+}
+
+fn tuning_at(
+  hall: Hall,
+  load: Load,
+  levels: [Level],
+  full: Int,
+  reduction: Size,
+  turns: Turns,
+) -> Tuning {
+  claim result.reduction == reduction and result.coverage.gain == full - reduction
+  claim is_count_of(result.coverage, levels) and is_spread_of(result.coverage.spread, levels)
+  claim identical(result.drive, drive_with(hall.wire, load, ampere_turns(full - reduction), turns))
+
+  gain = full - reduction
+  drive = drive_with(hall.wire, load, ampere_turns(gain), turns)
+  Tuning { coverage: cover_at(levels, gain), drive, reduction }
 }
 
 // The levels that decide the current of the seating at position `at`.
 spec fn deciding(hall: Hall, levels: [List<Level>], at: Int) -> [Level] {
   if hall.has_one_current { as_one_list(levels) } else { levels[at] }
-}
-
-spec fn fits(hall: Hall, load: Load, gain: Int, turns: Turns) -> Bool {
-  is_within(drive_with(hall.wire, load, ampere_turns(gain), turns), hall.amplifier)
 }
 
 // Whether these seats' current fits both ratings, at most `most` steps below their full one, and
@@ -162,11 +250,102 @@ pub fn tune(hall: Hall, load: Load, levels: [List<Level>]) -> List<Tuning>? {
   if levels.any(seating => seating.all(level => level <= silence)) { return none }
 
   spans = spans_for(hall, levels)
-  currents = spans.map(span => span.needs())
-  (turns, reductions) = fit(hall, load, currents)
-  List.filled_by(levels.size, at => Tuning {
-    coverage: cover_at(levels[at], spans[at].full - reductions[at]),
-    drive: drive_with(hall.wire, load, currents[at][reductions[at]], turns),
-    reduction: reductions[at],
+  Fit { turns, reductions } = fit(hall, load, spans)
+  tunings = List.filled_by(levels.size, at => {
+    tuning_at(hall, load, levels[at], spans[at].full, reductions[at], turns)
   })
+
+  prove every at, tuning in tunings {
+    tuning.reduction == reductions[at]
+      and tuning.drive.turns == turns
+      and tuning.coverage.gain == spans[at].full - reductions[at]
+  }
+
+  prove every at, tuning in tunings {
+    tuning.coverage.good == good_seats(levels[at], tuning.coverage.gain)
+  }
+
+  prove every at, span in spans {
+    keeps_good_seats(deciding(hall, levels, at), span.full, reductions[at])
+  }
+
+  prove every at, span in spans { keeps_good_seats(levels[at], span.full, reductions[at]) } by {
+    if hall.has_one_current { keeps_each(levels, at, span.full, reductions[at]) }
+  }
+
+  prove every at, span in spans {
+    has_best_gain(
+      good_seats(deciding(hall, levels, at), span.full - reductions[at]),
+      deciding(hall, levels, at),
+    )
+  } by {
+    lowered_is_best(deciding(hall, levels, at), span.full, reductions[at])
+  }
+
+  prove if hall.has_one_current and levels.size > 0 {
+    tunings.sum(tuning => tuning.coverage.good)
+      == good_seats(as_one_list(levels), tunings[0].coverage.gain)
+  } by {
+    good_seats_add_up(tunings, levels, tunings[0].coverage.gain)
+  }
+
+  prove every other in 1..=hall.wire.max_turns {
+    every most: Size {
+      every at, span in spans {
+        if will_do(hall, load, deciding(hall, levels, at), other, most) {
+          span.reaches(hall, load, other, most)
+        }
+      }
+    }
+  }
+
+  spec largest: Size = reductions.max() else 0
+  prove every reduction in reductions { reduction <= largest }
+  prove every other in 1..=hall.wire.max_turns {
+    if levels.size > 0
+        and every tuning in tunings { fits(hall, load, tuning.coverage.gain, other) } {
+      turns <= other and every tuning in tunings { is_within(tuning.drive, hall.amplifier) }
+    }
+  } by {
+    prove every at, span in spans { fits(hall, load, span.full - reductions[at], other) }
+    prove every span in spans { span.reaches(hall, load, other, largest) }
+    prove every at, span in spans { (reductions[at], turns) <= (largest, other) }
+    prove any reduction in reductions { reduction == largest }
+  }
+
+  tunings
+}
+
+// Whether these needs are within reach just where the span's gains are.
+spec fn Span.has_needs(self, hall: Hall, load: Load, needs: Needs) -> Bool {
+  every turns in 1..=hall.wire.max_turns {
+    first = hall.amplifier.fewest_steps(hall.wire, load, needs, turns)
+    (if first is some(steps) { steps <= @margin and fits(hall, load, @full - steps, turns) })
+      and every gain: Int {
+        if @full - @margin <= gain <= @full and fits(hall, load, gain, turns) {
+          first is some(steps) and steps <= @full - gain
+        }
+      }
+  }
+}
+
+proof fn needs_are_steps(hall: Hall, load: Load, span: Span, needs: Needs) {
+  require span.has_steps(needs)
+  claim span.has_needs(hall, load, needs)
+}
+
+proof fn keeps_each(levels: [List<Level>], at: Int, full: Int, steps: Int) {
+  require 0 <= at < levels.size, keeps_good_seats(levels.flat_map(seating => seating), full, steps)
+  claim keeps_good_seats(levels[at], full, steps)
+}
+
+proof fn good_seats_add_up(tunings: [Tuning], levels: [List<Level>], gain: Int) {
+  require tunings.size == levels.size
+  require every at, tuning in tunings { tuning.coverage.good == good_seats(levels[at], gain) }
+  claim tunings.sum(tuning => tuning.coverage.good)
+    == good_seats(levels.flat_map(seating => seating), gain)
+
+  if levels.size > 0 {
+    good_seats_add_up(tunings[..levels.size - 1], levels[..levels.size - 1], gain)
+  }
 }
