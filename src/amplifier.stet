@@ -127,12 +127,6 @@ pub fn Amplifier.best_turns(self, wire: Wire, load: Load, currents: [Needs]) -> 
       so_far < turns and least > 0 and @largest_reduction(wire, load, currents, so_far) == least
     }
 
-    invariant every tried in 1..turns {
-      if @largest_reduction(wire, load, currents, tried) is some(largest) {
-        best is some(so_far) and (least, so_far) <= (largest, tried)
-      }
-    }
-
     largest = @largest_reduction(wire, load, currents, turns) else continue
     if largest == 0 { return turns }
     if best is none or largest < least { (best, least) = (turns, largest) }

@@ -160,14 +160,6 @@ pub fn margin(levels: [Level], gain: Int) -> Size {
 // The current times the number of turns.
 pub fn ampere_turns(gain: Int) -> F64 { 10.0.pow(F64(gain) / 200.0) }
 
-// A gain that keeps all the good seats of the best one is as good.
-pub proof fn lowered_is_best(levels: [Level], full: Int, steps: Int) {
-  require has_best_gain(good_seats(levels, full), levels), keeps_good_seats(levels, full, steps)
-  claim has_best_gain(good_seats(levels, full - steps), levels)
-
-  prove good_seats(levels, full) <= good_seats(levels, full - steps)
-}
-
 // A range that has both ends of a sorted run has all of it.
 proof fn window_is_counted(rising: [Level], first: Int, last: Int, low: Int, high: Int) {
   require rising.is_sorted(), 0 <= first <= last < rising.size

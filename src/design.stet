@@ -7,7 +7,7 @@ import ./coverage {
 }
 import ./field { vertical_field }
 import ./figures { amps_text, read_back }
-import ./hall { Hall, Seat }
+import ./hall { Hall, Seat, Seating }
 import ./impedance { Turns }
 import ./search { Layout }
 import ./tuning { Tuning, tune }
@@ -107,6 +107,7 @@ pub fn assess(hall: Hall, layout: Layout) -> Design? {
   tunings = try tune(hall, load, seat_levels(hall, layout.circuit))
   turns = tunings[0].drive.turns
   total = total_of(tunings)
+  proof seats_add_up(tunings, hall.seatings)
   wire_length = hall.wire.total_length(layout.circuit.length(), turns)
   Design { layout, turns, tunings, total, wire_length }
 }
@@ -177,6 +178,8 @@ fn keeps_verdicts(tuning: Tuning, fields: [F64], amps: F64) -> Bool {
   })
 }
 
+// Each seating's current, given its seats' fields. One current has to keep the verdicts of them
+// all.
 fn amps_texts(hall: Hall, tunings: [Tuning], fields: [List<F64>]) -> List<Text> {
   require fields.size == tunings.size
 
@@ -291,5 +294,23 @@ proof fn counts_agree(readings: [Reading], levels: [Level], gain: Int) {
 
   if readings.size > 0 {
     counts_agree(readings[..readings.size - 1], levels[..levels.size - 1], gain)
+  }
+}
+
+// If each seating's seats are counted once, so are they all.
+proof fn seats_add_up(tunings: [Tuning], seatings: [Seating]) {
+  require tunings.size == seatings.size
+  require every at, tuning in tunings {
+    tuning.coverage.weak + tuning.coverage.good + tuning.coverage.too_strong
+      == seatings[at].seats.size
+  }
+
+  claim tunings.sum(tuning => tuning.coverage.weak)
+      + tunings.sum(tuning => tuning.coverage.good)
+      + tunings.sum(tuning => tuning.coverage.too_strong)
+    == seatings.sum(seating => seating.seats.size)
+
+  if tunings.size > 0 {
+    seats_add_up(tunings[..tunings.size - 1], seatings[..seatings.size - 1])
   }
 }

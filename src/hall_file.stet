@@ -168,7 +168,6 @@ fn read_seats(room: Area, shared: [SeatsEntry], own: [SeatsEntry], own_path: Str
   }
 
   entries = shared + own
-  prove seats_listed(entries) == seats_listed(shared) + seats_listed(own)
   if entries.is_empty() {
     fail Mistake { path: own_path, reason: "needs at least one seat" }
   }

@@ -2,7 +2,7 @@
 import ./amplifier { Drive, Needs, drive_with, is_within }
 import ./coverage {
   Coverage, Level, ampere_turns, cover, cover_at, good_seats, has_best_gain, is_count_of,
-  is_spread_of, keeps_good_seats, lowered_is_best, margin, silence,
+  is_spread_of, keeps_good_seats, margin, silence,
 }
 import ./hall { Hall }
 import ./impedance { Load, Turns }
@@ -50,6 +50,7 @@ fn spans_for(hall: Hall, levels: [List<Level>]) -> List<Span> {
   levels.map(seating => span_of(seating))
 }
 
+// Whether these are the ampere-turns of the span's gains, from the full one down.
 spec fn Span.has_steps(self, needs: [F64]) -> Bool {
   needs.size == @margin + 1
     and Int.min_value() <= @full - @margin
@@ -242,6 +243,7 @@ pub fn tune(hall: Hall, load: Load, levels: [List<Level>]) -> List<Tuning>? {
     }
   }
 
+  // If it's rejected, every seating keeps its full current.
   claim if result is some(tunings) {
     (every tuning in tunings { is_within(tuning.drive, hall.amplifier) })
       or every tuning in tunings { tuning.reduction == 0 }
@@ -261,14 +263,6 @@ pub fn tune(hall: Hall, load: Load, levels: [List<Level>]) -> List<Tuning>? {
       and tuning.coverage.gain == spans[at].full - reductions[at]
   }
 
-  prove every at, tuning in tunings {
-    tuning.coverage.good == good_seats(levels[at], tuning.coverage.gain)
-  }
-
-  prove every at, span in spans {
-    keeps_good_seats(deciding(hall, levels, at), span.full, reductions[at])
-  }
-
   prove every at, span in spans { keeps_good_seats(levels[at], span.full, reductions[at]) } by {
     if hall.has_one_current { keeps_each(levels, at, span.full, reductions[at]) }
   }
@@ -278,8 +272,6 @@ pub fn tune(hall: Hall, load: Load, levels: [List<Level>]) -> List<Tuning>? {
       good_seats(deciding(hall, levels, at), span.full - reductions[at]),
       deciding(hall, levels, at),
     )
-  } by {
-    lowered_is_best(deciding(hall, levels, at), span.full, reductions[at])
   }
 
   prove if hall.has_one_current and levels.size > 0 {
@@ -307,10 +299,7 @@ pub fn tune(hall: Hall, load: Load, levels: [List<Level>]) -> List<Tuning>? {
       turns <= other and every tuning in tunings { is_within(tuning.drive, hall.amplifier) }
     }
   } by {
-    prove every at, span in spans { fits(hall, load, span.full - reductions[at], other) }
     prove every span in spans { span.reaches(hall, load, other, largest) }
-    prove every at, span in spans { (reductions[at], turns) <= (largest, other) }
-    prove any reduction in reductions { reduction == largest }
   }
 
   tunings
@@ -334,6 +323,7 @@ proof fn needs_are_steps(hall: Hall, load: Load, span: Span, needs: Needs) {
   claim span.has_needs(hall, load, needs)
 }
 
+// What keeps the good seats of the whole list keeps each seating's.
 proof fn keeps_each(levels: [List<Level>], at: Int, full: Int, steps: Int) {
   require 0 <= at < levels.size, keeps_good_seats(levels.flat_map(seating => seating), full, steps)
   claim keeps_good_seats(levels[at], full, steps)
