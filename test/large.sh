@@ -33,6 +33,16 @@ grep -q 'With so many routes' out
 square_hall 100 50 1000 0.1 | "$PROGRAM" > out
 expect_seats 1000000
 
+# That block, shared by the most seatings that a file may have.
+seatings=$(seq 12 | sed 's/.*/{"name": "&", "seats": []}/' | paste -sd ,)
+square_hall 100 50 1000 0.1 | sed "s/}\$/, \"seatings\": [$seatings]}/" > hall.json
+for option in '' --one-current; do
+  "$PROGRAM" hall.json $option > report
+  [ "$(grep -c '^Seating: ' report)" = 12 ]
+  grep ' in all$' report > out
+  expect_seats 12000000
+done
+
 # A loop around the largest room would need tens of kilovolts.
 code=0
 square_hall 1000 500 1000 1 | "$PROGRAM" > out || code=$?

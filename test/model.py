@@ -231,7 +231,8 @@ class Wiring:
     def drives_within(self, amps, volts):
         def lowered(decider, turns):
             drives = (decider.drive(steps, turns) for steps in decider.allowed_steps)
-            return next((each for each in drives if each.amps <= amps and each.volts <= volts), None)
+            fitting = (drive for drive in drives if drive.amps <= amps and drive.volts <= volts)
+            return next(fitting, None)
 
         choices = [[lowered(decider, turns) for decider in self.deciders]
                    for turns in self.seatings[0].ohms]

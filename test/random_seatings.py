@@ -72,7 +72,8 @@ def check_layout(hall, report, most_even, one_current):
             hall["seatings"], seats_in(hall), wiring.seatings, drives,
             currents_of(wiring, amplifier), blocks, strict=True):
         reduced = f"  Reduced  by {drive.steps / 10} dB to suit the amplifier\n" * (drive.steps > 0)
-        volts = re.match(rf"{seating['name']}\n  Current  {amps} A .*\n{reduced}  Voltage  (\S+) .*\n"
+        volts = re.match(rf"{seating['name']}\n  Current  {amps} A .*\n{reduced}"
+                         rf"  Voltage  (\S+) .*\n"
                          rf"  Seats .*\n  Spread   {spread_text(own)} from", block)[1]
         assert is_voltage_of(drive, amplifier, volts)
         check_seats({**hall, "seats": seats}, runs, float(amps), turns, block)
