@@ -42,7 +42,8 @@
   two currents serve equally many seats, the smaller is used.
 - For a given number of turns, each seating is lowered by the fewest steps of 0.1 dB that fit both
   ratings. That number will do if every seat that's good at the full current stays good. A layout
-  gets the one whose largest reduction is least, and then the fewest. If none will do, it's rejected.
+  gets the one whose largest reduction is least, and then the fewest. If none will do, the layout is
+  rejected.
 - With `--one-current`, the full current and its reduction are those for all the seatings' seats as
   one list, with a seat in it once for each seating that has it. That can leave a seating with no
   good seat.

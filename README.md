@@ -40,6 +40,7 @@ Lengths are in meters, to the millimeter. A point is `[east, north]` from the so
 | `routes` | Lines of points that wire may follow, parallel to the walls. They join wherever they touch or cross. A figure-eight needs one across the room, ideally along an aisle. |
 | `forbidden` | Optional. Rectangles that wire mustn't touch, each given by two opposite corners. Add a route for the way around. |
 | `seats` | A seat `at` a point, or a block of `columns` and `rows` that starts there. `spacing` is `[0.6, 1]` unless you give it. `height` is that of the ear: 1.2 unless you give it, and about 1.7 for a dancer. |
+| `seatings` | Optional. 1 to 12 ways of using the hall, each with a `name` and its own `seats`. See below. |
 | `wire` | Optional. `mm2` is the copper's cross-section (1.5), `max_turns` the most turns that you'd lay (10), and `lead` the length of the twisted pair from the amplifier to the loop (0). |
 
 ## How it decides
@@ -73,33 +74,79 @@ corners can take minutes at any effort, so follow a curved wall in steps of 10 c
 The field is that of a wire in free space. Steel in a floor weakens it, so check the laid loop with
 a field meter.
 
+## One loop for several seatings
+The wire is laid once, so list each use of the hall under `seatings`:
+```json
+{
+  "room": {"width": 16, "length": 10},
+  "amplifier": {"amps": 5, "volts": 12},
+  "routes": [[[0, 0], [16, 0], [16, 10], [0, 10], [0, 0]], [[8, 0], [8, 10]]],
+  "seatings": [
+    {"name": "Lunch", "seats": [
+      {"name": "West", "at": [1.5, 2], "columns": 5, "rows": 4, "spacing": [1, 2]},
+      {"name": "East", "at": [10.5, 2], "columns": 5, "rows": 4, "spacing": [1, 2]}
+    ]},
+    {"name": "Dance", "seats": [
+      {"name": "Floor", "at": [5, 3], "columns": 5, "rows": 4, "spacing": [1.5, 1.5], "height": 1.7}
+    ]}
+  ]
+}
+```
+For lunch alone, this hall would get a figure-eight that leaves four dancers with no signal. For
+both it gets the perimeter, with 2.18 A for lunch and 2.78 A for a dance. The report gives the wire
+once, and then each seating's current, map and seats, as in
+[examples/seatings.txt](examples/seatings.txt).
+
+With `seatings`, the top-level `seats` may be empty or left out. Any that it lists, such as a
+pianist's, are **shared**: they come first in every seating, and count once in each. A seating's own
+list may be empty only if there are shared seats. Different seatings may use the same place, but not
+the same name.
+
+- Every seating has the same circuit and turns, and its own full current.
+- For a given number of turns, each seating is reduced by the fewest steps that fit both ratings.
+  That number will do if no seating loses a good seat. The layout gets the one whose largest
+  reduction is least, and then the fewest.
+- A layout is rejected if no number will do, or if some seating has no field at any of its seats.
+- Layouts are ranked by the good seats of all the seatings together, then by the widest of their
+  spreads, and then by wire. So a large seating counts for more than a small one.
+- Advice on a larger amplifier says what the largest full current needs.
+
+If nobody can reset the amplifier between uses, pass `--one-current`. Every seating then gets the
+current that all their seats would get as one list, with a shared seat in it once for each seating.
+A seating may have fewer good seats than its own current would give it, or even none. The option
+changes nothing for a file without `seatings`.
+
 ## How far to trust it
 **Proved**
 - A layout's segments join end to end, and the last returns to the start.
 - If the amplifier can drive any layout that the search found, one of those is chosen, and none that
   it can drive is more even, or as even with less wire. The same goes for the best of each shape.
   Those are the layouts that are counted as compared.
-- The calculated current and voltage are within the amplifier's ratings, for the chosen layout and
-  for the best of each shape. A layout's turns are a whole number, and the fewest that fit its
-  current, if any up to `max_turns` do.
-- Reducing a current costs no good seat, and takes the fewest steps that will do. A layout with a
-  field at any seat is only rejected if no step that keeps its good seats fits both ratings, with
-  any allowed number of turns.
-- No other current, in steps of 0.1 dB, makes more of a layout's seats good. That leaves out seats
-  with no field at all.
-- The chosen layout's current, voltage, wire length, counts and spread are worked out from its own
-  circuit, for the same current. Each seat's level is worked out from that circuit and its turns,
-  for the current as it's rounded for printing.
-- The counts of weak, good and too strong add up to the number of seats, and each counts just those
-  of the seats' levels that are in its range.
+- In every seating, the calculated current and voltage are within the amplifier's ratings, for the
+  chosen layout and for the best of each shape. All the seatings have the same whole number of
+  turns, up to `max_turns`.
+- Reducing a current costs no good seat in any seating, and takes the fewest steps that will do with
+  those turns. No other number of turns that will do has a smaller largest reduction, and no smaller
+  number has the same. A layout with a field in every seating is only rejected if no allowed number
+  of turns will do.
+- Without `--one-current`, no other current, in steps of 0.1 dB, makes more of a seating's seats
+  good. With it, all the seatings get the same current, printed alike, and no other makes more seats
+  good in all. That leaves out seats with no field at all.
+- The chosen layout's wire length, and each seating's current, voltage, counts and spread, are
+  worked out from its own circuit, for that seating's current. Each seat's level is worked out from
+  that circuit and its turns, for its seating's current as it's rounded for printing.
+- A seating's counts of weak, good and too strong add up to its number of seats, and each counts
+  just those of the seats' levels that are in its range. A layout's counts are their sums, and its
+  spread is the widest of theirs.
 - A layout is only named as out of reach if the amplifier can't drive it, and it's more even than
   the choice. If any that was compared is more even than the choice, the most even one is named.
-  Its current is never a reduced one.
-- The report's part on the layout is written for the chosen one. If any seat is weak, it makes a
-  list of seats, from readings that include every weak one. The step that marks seats on the map
-  leaves a `W` in each weak seat's cell, even a shared one.
-- Once the JSON is parsed, the step that reads forbidden areas keeps each one whole, and the step
-  that reads seats gives as many as were listed, with no two at the same place and height. The step
+  None of its currents is a reduced one.
+- The report's part on the layout is written for the chosen one, and for each seating. If any of a
+  seating's seats is weak, it makes a list of seats, from readings that include every weak one. The
+  step that marks seats on the map leaves a `W` in each weak seat's cell, even a shared one.
+- Once the JSON is parsed, the step that reads forbidden areas keeps each one whole. The step that
+  reads seatings keeps each one and its name. The step that reads seats gives a seating as many as
+  were listed for it, shared ones included, with no two at the same place and height. The step
   that reads routes gives just the stretches from each listed point to the next.
 
 The proofs take the formulas for the field, the level, the current, the impedance and a turn's
@@ -113,7 +160,7 @@ program would stop without printing a layout.
 - The digits for a current or a voltage read back within half a percent of the calculated figure.
   For a layout that we could use, they're within the ratings, and so is the voltage that the rounded
   current needs. For one that's out of reach, they're at least what it needs.
-- A layout's rounded current gives every seat the verdict that it was counted under.
+- A seating's rounded current gives each of its seats the verdict that it was counted under.
 
 **Only tested**
 - The field, against a textbook formula and two other ways of summing it.
@@ -121,6 +168,8 @@ program would stop without printing a layout.
 - That the search finds every layout once, against brute-force models, for up to four routes each
   way. One of them checks that a search that's cut short still has the outermost rings.
 - How many layouts are counted as rejected, and the exit codes.
+- That advice on a larger amplifier is for the largest of the currents, and that `--one-current`
+  is passed on from the command line.
 - The rest of reading the file, and printing the report and the map.
 
 A separate checker, [test/random_halls.py](test/random_halls.py), reads the reports for 600 random
@@ -129,5 +178,7 @@ the weak seats on the map, and works out the wire length, the voltage, each seat
 current's digits for itself. It also assesses every layout, to see that the choice, or a "No
 layout", is deserved. Each hall with a layout is run again with ratings that only just do, and with
 ones that just don't, both for its own current and for the lowest that it could be reduced to.
+[test/random_seatings.py](test/random_seatings.py) does likewise for 150 halls with seatings, with
+and without `--one-current`, and with ratings around the lowest currents.
 
 Nothing has been compared with a real loop.
