@@ -33,14 +33,14 @@ grep -q 'With so many routes' out
 square_hall 100 50 1000 0.1 | "$PROGRAM" > out
 expect_seats 1000000
 
-# That block, shared by the most seatings that a file may have.
+# The most seatings that a file may have. slow/largest_seatings.sh gives them the largest block.
 seatings=$(seq 12 | sed 's/.*/{"name": "&", "seats": []}/' | paste -sd ,)
-square_hall 100 50 1000 0.1 | sed "s/}\$/, \"seatings\": [$seatings]}/" > hall.json
+square_hall 100 50 300 0.3 | sed "s/}\$/, \"seatings\": [$seatings]}/" > hall.json
 for option in '' --one-current; do
   "$PROGRAM" hall.json $option > report
   [ "$(grep -c '^Seating: ' report)" = 12 ]
   grep ' in all$' report > out
-  expect_seats 12000000
+  expect_seats 1080000
 done
 
 # A loop around the largest room would need tens of kilovolts.
