@@ -1,16 +1,20 @@
 # Notes
 
 ## Open questions about the spec
-- Should a layout that makes no field at any seat of one seating be rejected, even if it's the only
-  one, and serves the other seatings well? The ticket on seatings says so, and it is. So that's now
-  an exception to rule 8, as a layout with no field at all already was.
+- Is a lower click what you want when the nearest one needs more voltage than the amplifier has? The
+  ticket on clicks asks for the nearest, but rule 3 outranks it. So the Knob line gives the nearest
+  click that fits, or says that there's none.
+- Should the Knob line warn when its click would change a seat's verdict? The ticket keeps the rest
+  of the report as it was, so seats are judged at the printed current, and rules 4, 6, 7 and 9 are
+  read as being about that current. At the click, a seat that's listed as good can be weak or too
+  strong, and nothing in the report says so.
 
 ## Rules that must always hold
 1. The wire is one closed circuit, laid a whole number of times. That one wire, with one number of
    turns, serves every seating.
 2. The wire stays on the routes that we permitted, and never touches a forbidden area.
 3. We're never told to use a layout that needs more current or voltage than our amplifier has, in
-   any seating.
+   any seating, or at any click that we're given.
 4. Every seat is counted once in each seating that has it, as weak, good or too strong, and no weak
    seat is hidden from us.
 5. No layout that was compared, and that our amplifier can drive, is more even than the one we get.
@@ -21,6 +25,9 @@
    turns, our amplifier can drive each seating at some step with all of its good seats still good.
 9. Without `--one-current`, no seating gets fewer good seats than any other current would give it
    from that wire.
+10. Any click that we're given is one that our knob has.
+11. With `--one-current`, every seating has the same Knob line.
+12. Apart from its Knob lines, a report is the same with `clicks` as without.
 
 ## Other rules
 - Only listed seats are judged, so a loop may leave out a dance floor, or be much too strong there.
@@ -54,11 +61,15 @@
   -60 dB prints as "no signal".
 - A listed level is for the printed current. The counts, the spread, the voltage and the ranking are
   for the current before it's rounded, so the spread can be 0.1 dB from that of the listed levels.
-- A layout with no field at any seat of some seating counts as rejected.
+- A layout with no field at any seat of some seating counts as rejected, even if it's the only one.
 - A current or a voltage is printed with two places, or more if that would put it over a rating or
   over half a percent out. A seating's current also gets more if fewer would need too much voltage,
   or change any of its seats' verdicts, or with `--one-current` any in any seating. It's rounded to
   the nearest, with the fewest places that will do.
+- With `clicks`, a Knob line comes just before each Voltage line. Of the clicks that fit both
+  ratings, it gives the one whose current is nearest to the printed current, or the lower of two.
+  Distances are exact, for the current and `amps` as the Current line has them.
+- If even click 1 needs too much voltage, the Knob line gives no click, and the exit code is still 0.
 - If a rejected layout is more even than the chosen one, the report says what its largest full
   current would need, rounded up.
 - Seats that aren't good are listed weakest first. A map cell with several seats shows weak before
@@ -70,4 +81,4 @@
 - There are 1 to 12 `seatings`, if any. Each needs its `seats`, even if that list is empty. Their
   names may not repeat, and are compared exactly, so "Lunch" and "lunch" are different.
 - Lengths go up to 1,000 m, and an ear is at least 0.1 m up. Ratings are 0.001 to 1,000, and `mm2`
-  is 0.01 to 100. `rows`, `columns` and `max_turns` go up to 1,000.
+  is 0.01 to 100. `rows`, `columns`, `max_turns` and `clicks` are whole numbers from 1 to 1,000.
