@@ -2,9 +2,11 @@
 import ./impedance { Load, Turns, Wire }
 
 pub type Rating = F64 where 0.001 <= it <= 1000.0
+pub type Clicks = Int where 1 <= it <= 1000
 
-// The most that it can supply. Currents and voltages are RMS throughout.
-pub data Amplifier { amps: Rating, volts: Rating }
+// The most that it can supply, and how many equal clicks its knob has, if we were told. Currents
+// and voltages are RMS throughout.
+pub data Amplifier { amps: Rating, volts: Rating, clicks: Clicks? = none }
 
 // What the amplifier would have to supply.
 pub data Drive { turns: Turns, amps: F64, volts: F64 }

@@ -1,6 +1,6 @@
 // Reads a hall from its JSON file, in which every length is in meters.
 import json { Json }
-import ./amplifier { Amplifier, Rating }
+import ./amplifier { Amplifier, Clicks, Rating }
 import ./field { Ear }
 import ./geometry { Area, Point, Segment, is_aligned }
 import ./hall { Hall, Seat, Seating }
@@ -24,8 +24,10 @@ type Name = Text
     it.chars.all(char => not char.is_unsafe_to_print()), "can't have control characters"
 
 data RoomEntry is Json { width: Side, length: Side }
-data AmplifierEntry is Json { amps: Rating, volts: Rating }
 data WireEntry is Json { mm2: SquareMillimeters = 1.5, max_turns: Turns = 10, lead: Meters = 0 }
+
+data AmplifierEntry { amps: Rating, volts: Rating, clicks: Clicks? }
+AmplifierEntry is Json { null_is_none = false }
 
 // The name is only a reminder for whoever edits the file.
 data AreaEntry is Json { name: Text = "", from: Pair, to: Pair }
@@ -234,7 +236,11 @@ pub fn read(source: [u8]) -> Hall {
     seatings,
     routes: read_routes(room, entry.routes),
     forbidden: read_forbidden(room, entry.forbidden),
-    amplifier: Amplifier { amps: entry.amplifier.amps, volts: entry.amplifier.volts },
+    amplifier: Amplifier {
+      amps: entry.amplifier.amps,
+      volts: entry.amplifier.volts,
+      clicks: entry.amplifier.clicks,
+    },
     wire: Wire {
       cross_section: entry.wire.mm2,
       max_turns: entry.wire.max_turns,

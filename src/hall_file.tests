@@ -76,6 +76,14 @@ test "numbers and names are checked" {
   expect mistake(`8.5},`, `8.5}`) == "must be JSON, but has a syntax error at line 3, column 3"
 }
 
+test "a knob has 1 to 1,000 clicks, and any other value is refused" {
+  clicks = each(1, 20, 1000)
+  expect read(sample.replace("12.5", "12.5, \"clicks\": {clicks}")).amplifier.clicks == clicks
+
+  other = each("0", "-1", "1001", "12.5", "1e30", "null", "true", `"20"`, "[20]")
+  expect mistake("12.5", "12.5, \"clicks\": {other}").starts_with("amplifier.clicks: ")
+}
+
 // Reads a file with these members for its seats. Returns each seating's seats, or the complaint.
 fn seated(members: Str) -> Text {
   room = `"room": {"width": 9, "length": 9}, "amplifier": {"amps": 4, "volts": 9}, "routes": []`
