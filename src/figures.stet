@@ -1,5 +1,6 @@
 // The current and the voltage as they're printed. An installer goes by these digits, so the claims
 // are about the number that they read back as.
+import big { Integer }
 import ./amplifier { Amplifier, Drive }
 
 const usual_places = 2
@@ -31,6 +32,13 @@ fn figure_between(value: F64, low: F64, high: F64, is_acceptable: fn(F64) -> Boo
 }
 
 pub fn read_back(figure: Str) -> F64 { figure.to_float() else panic("the value is finite") }
+
+// A figure as a count of the smallest place that any has, for sums that mustn't be rounded.
+pub fn read_exactly(figure: Str) -> Integer {
+  (whole, places) = figure.cut('.')
+  Integer.parse_decimal("{whole}{(places else "").pad_end(most_places, '0')}")
+    else panic("a figure is only digits and a point")
+}
 
 // The current to set. Rounding it up raises the voltage too, so both ratings limit it.
 pub fn amps_text(drive: Drive, amplifier: Amplifier, is_acceptable: fn(F64) -> Bool) -> Text {

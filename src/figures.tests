@@ -42,3 +42,13 @@ test need_text {
   0.019_71 => "0.0198"
   1e15     => "1000000000000000.00"
 }
+
+test "a figure is read exactly, however many places it has" {
+  expect read_exactly(each("5", "5.00")).decimal() == "5" + "0".repeat(40)
+  expect read_exactly("0.00396").decimal() == "396" + "0".repeat(35)
+  expect read_exactly("0.{"0".repeat(39)}1").decimal() == "1"
+}
+
+test "any rating can be read exactly, as it's printed" (rating: Rating) {
+  expect "{read_exactly("{rating}")}e-40".to_float() == rating
+}
