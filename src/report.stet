@@ -1,5 +1,6 @@
 // Puts a plan into words.
 import unicode
+import ./amplifier { Clicks }
 import ./coverage { Coverage, Spread, largest_useful_level, verdict }
 import ./design { Design, Reading }
 import ./figures { need_text, volts_text }
@@ -7,6 +8,7 @@ import ./floor_map
 import ./geometry { Point, meters }
 import ./hall { Hall }
 import ./impedance { test_hertz }
+import ./knob { nearest_click }
 import ./plan { Plan, Summary }
 import ./tuning { Tuning }
 
@@ -38,11 +40,20 @@ fn counts_text(weak: Size, good: Size, too_strong: Size) -> Text {
   "{weak} weak, {good} good, {too_strong} too strong"
 }
 
+fn knob_text(click: Clicks?, clicks: Clicks) -> Text {
+  number = click else return "none: even the lowest click needs too much voltage"
+  "click {number} of {clicks}"
+}
+
 fn drive_rows(hall: Hall, tuning: Tuning, amps: Str) -> List<List<Text>> {
   amplifier = hall.amplifier
   var rows: List<List<Text>> = [["Current", "{amps} A (the amplifier has {amplifier.amps} A)"]]
   if tuning.reduction > 0 {
     rows.push(["Reduced", "by {decibels(tuning.reduction)} to suit the amplifier"])
+  }
+
+  if amplifier.clicks is some(clicks) {
+    rows.push(["Knob", knob_text(nearest_click(clicks, amplifier, tuning.drive, amps), clicks)])
   }
 
   volts = volts_text(tuning.drive, amplifier)
