@@ -36,11 +36,17 @@ expect_seats 1000000
 # The most seatings that a file may have. slow/largest_seatings.sh gives them the largest block.
 seatings=$(seq 12 | sed 's/.*/{"name": "&", "seats": []}/' | paste -sd ,)
 square_hall 100 50 300 0.3 | sed "s/}\$/, \"seatings\": [$seatings]}/" > hall.json
+sed 's/"amps"/"clicks": 1000, &/' hall.json > knob.json
 for option in '' --one-current; do
   "$PROGRAM" hall.json $option > report
   [ "$(grep -c '^Seating: ' report)" = 12 ]
   grep ' in all$' report > out
   expect_seats 1080000
+
+  # And the most clicks.
+  "$PROGRAM" knob.json $option > out
+  [ "$(grep -c '^  Knob     click [0-9]* of 1000$' out)" = 12 ]
+  grep -v '^  Knob ' out | cmp - report
 done
 
 # A loop around the largest room would need tens of kilovolts.

@@ -6,6 +6,7 @@ import functools
 import itertools
 import math
 from dataclasses import dataclass
+from fractions import Fraction
 
 SILENCE = -2000
 
@@ -254,3 +255,16 @@ def assess_seatings(hall, runs, one_current):
         together = assess({**hall, "seats": sum(seats_in(hall), [])}, runs)
         return Wiring(seatings, [together] * len(seatings))
     return Wiring(seatings, seatings)
+
+
+def click_currents(amplifier):
+    """Each click's exact current."""
+    amps, clicks = Fraction(str(amplifier["amps"])), amplifier["clicks"]
+    return {click: amps * click / clicks for click in range(1, clicks + 1)}
+
+
+def nearest_clicks(currents, printed):
+    """The clicks whose current is nearest to the printed one, with the lower first."""
+    gaps = {click: abs(amps - Fraction(printed)) for click, amps in currents.items()}
+    least = min(gaps.values(), default=None)
+    return [click for click, gap in gaps.items() if gap == least]
