@@ -2,7 +2,7 @@
 import unicode
 import ./amplifier { Clicks }
 import ./coverage { Coverage, Spread, largest_useful_level, verdict }
-import ./design { Design, Reading }
+import ./design { Design, Reading, assess }
 import ./figures { need_text, volts_text }
 import ./floor_map
 import ./geometry { Point, meters }
@@ -10,6 +10,7 @@ import ./hall { Hall }
 import ./impedance { test_hertz }
 import ./knob { nearest_click }
 import ./plan { Plan, Summary }
+import ./search { Layout }
 import ./tuning { Tuning }
 
 const points_per_line = 5
@@ -46,6 +47,13 @@ fn knob_text(click: Clicks?, clicks: Clicks) -> Text {
 }
 
 fn drive_rows(hall: Hall, tuning: Tuning, amps: Str) -> List<List<Text>> {
+  // There's a Knob line just if we gave `clicks`, and it's for our knob and this current.
+  claim if hall.amplifier.clicks is none { knob_text never called } else { knob_text called }
+  claim before knob_text(click, clicks) {
+    hall.amplifier.clicks == clicks
+      and click == nearest_click(clicks, hall.amplifier, tuning.drive, amps)
+  }
+
   amplifier = hall.amplifier
   var rows: List<List<Text>> = [["Current", "{amps} A (the amplifier has {amplifier.amps} A)"]]
   if tuning.reduction > 0 {
@@ -58,6 +66,17 @@ fn drive_rows(hall: Hall, tuning: Tuning, amps: Str) -> List<List<Text>> {
 
   volts = volts_text(tuning.drive, amplifier)
   rows + [["Voltage", "{volts} V at {test_hertz} Hz (it has {amplifier.volts} V)"]]
+}
+
+pub proof fn one_current_has_one_click(hall: Hall, layout: Layout, at: Size, clicks: Clicks) {
+  require hall.has_one_current, at < hall.seatings.size
+
+  claim if assess(hall, layout) returns some(design)
+      and design.suits(hall.amplifier)
+      and design.printed_amps(hall) returns currents {
+    nearest_click(clicks, hall.amplifier, design.tunings[at].drive, currents[at])
+      == nearest_click(clicks, hall.amplifier, design.tunings[0].drive, currents[0])
+  }
 }
 
 fn coverage_rows(coverage: Coverage) -> List<List<Text>> {
