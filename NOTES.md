@@ -7,14 +7,15 @@
 - Should the Knob line warn when its click would change a seat's verdict? The ticket keeps the rest
   of the report as it was, so seats are judged at the printed current, and rules 4, 6, 7 and 9 are
   read as being about that current. At the click, a seat that's listed as good can be weak or too
-  strong, and nothing in the report says so.
+  strong, and nothing in the report says so. With 20 clicks, about one random hall in five had fewer
+  good seats at the click.
 
 ## Rules that must always hold
 1. The wire is one closed circuit, laid a whole number of times. That one wire, with one number of
    turns, serves every seating.
 2. The wire stays on the routes that we permitted, and never touches a forbidden area.
 3. We're never told to use a layout that needs more current or voltage than our amplifier has, in
-   any seating, or at any click that we're given.
+   any seating.
 4. Every seat is counted once in each seating that has it, as weak, good or too strong, and no weak
    seat is hidden from us.
 5. No layout that was compared, and that our amplifier can drive, is more even than the one we get.
@@ -69,7 +70,7 @@
 - With `clicks`, a Knob line comes just before each Voltage line. Of the clicks that fit both
   ratings, it gives the one whose current is nearest to the printed current, or the lower of two.
   Distances are exact, for the current and `amps` as the Current line has them.
-- If even click 1 needs too much voltage, the Knob line gives no click, and the exit code is still 0.
+- If even click 1 needs too much voltage, the Knob line says so, and the exit code is still 0.
 - If a rejected layout is more even than the chosen one, the report says what its largest full
   current would need, rounded up.
 - Seats that aren't good are listed weakest first. A map cell with several seats shows weak before

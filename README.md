@@ -36,7 +36,7 @@ Lengths are in meters, to the millimeter. A point is `[east, north]` from the so
 | Field | What it says |
 |-|-|
 | `room` | Its `width` from west to east, and its `length` from south to north. |
-| `amplifier` | The most `amps` and `volts` that it supplies, as RMS values and not peaks. |
+| `amplifier` | The most `amps` and `volts` that it supplies, as RMS values and not peaks. `clicks` is optional: how many equal clicks its knob has, a whole number from 1 to 1,000. See below. |
 | `routes` | Lines of points that wire may follow, parallel to the walls. They join wherever they touch or cross. A figure-eight needs one across the room, ideally along an aisle. |
 | `forbidden` | Optional. Rectangles that wire mustn't touch, each given by two opposite corners. Add a route for the way around. |
 | `seats` | A seat `at` a point, or a block of `columns` and `rows` that starts there. `spacing` is `[0.6, 1]` unless you give it. `height` is that of the ear: 1.2 unless you give it, and about 1.7 for a dancer. |
@@ -116,6 +116,27 @@ current that all their seats would get as one list, with a shared seat in it onc
 A seating may have fewer good seats than its own current would give it, or even none. The option
 changes nothing for a file without `seatings`.
 
+## Which click of the knob
+If the amplifier's knob isn't marked in amps, say how many equal clicks it has, as in
+`"amplifier": {"amps": 5, "volts": 12, "clicks": 20}`. Click k gives `amps` × k / `clicks`, so the
+last gives all of `amps`. The report then has a Knob line before each Voltage line, one for each
+seating, and is otherwise the same:
+
+    Current  2.18 A (the amplifier has 5 A)
+    Knob     click 9 of 20
+    Voltage  8.85 V at 1600 Hz (it has 12 V)
+
+It gives the click whose current is nearest to the printed one, and the lower of two that are as
+near. But it never gives a click that would need more voltage than the amplifier has. If the nearest
+would, it gives the highest that doesn't. If even click 1 would, it says:
+
+    Knob     none: even the lowest click needs too much voltage
+
+**The voltage, the seats and the map are for the Current line, and not for the click.** Here click 9
+is 2.25 A, which makes every seat 0.3 dB stronger. So a good seat that's near either limit can be
+weak or too strong at the click, and a knob with few clicks can be far out. `--all-seats` shows how
+much each seat has to spare.
+
 ## How far to trust it
 **Proved**
 - A layout's segments join end to end, and the last returns to the start.
@@ -141,6 +162,9 @@ changes nothing for a file without `seatings`.
 - A layout is only named as out of reach if the amplifier can't drive it, and it's more even than
   the choice. If any that was compared is more even than the choice, the most even one is named.
   None of its currents is a reduced one.
+- The chosen click is one that the knob has, and its calculated current and voltage are within the
+  ratings. Of the clicks that fit them, it's the nearest to the printed current, or the lower of
+  two. A click is given if any fits. With `--one-current`, all the seatings get the same one.
 - The report's part on the layout is written for the chosen one, and for each seating. If any of a
   seating's seats is weak, it makes a list of seats, from readings that include every weak one. The
   step that marks seats on the map leaves a `W` in each weak seat's cell, even a shared one.
@@ -170,6 +194,8 @@ program would stop without printing a layout.
 - How many layouts are counted as rejected, and the exit codes.
 - That advice on a larger amplifier is for the largest of the currents, and that `--one-current`
   is passed on from the command line.
+- That `clicks` changes nothing but the Knob lines, and that the digits of the current and of `amps`
+  are read exactly when clicks are compared.
 - The rest of reading the file, and printing the report and the map.
 
 A separate checker, [test/random_halls.py](test/random_halls.py), reads the reports for 600 random
@@ -180,5 +206,8 @@ layout", is deserved. Each hall with a layout is run again with ratings that onl
 ones that just don't, both for its own current and for the lowest that it could be reduced to.
 [test/random_seatings.py](test/random_seatings.py) does likewise for 150 halls with seatings, with
 and without `--one-current`, and with ratings around the lowest currents.
+[test/random_knobs.py](test/random_knobs.py) compares the reports for 600 halls with and without
+`clicks`, and works out each Knob line for itself. It also tries ratings that make a tie, and ones
+that only just do for a click, or just don't.
 
 Nothing has been compared with a real loop.
