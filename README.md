@@ -139,43 +139,43 @@ much each seat has to spare.
 
 ## How far to trust it
 **Proved**
-- A layout's segments join end to end, and the last returns to the start.
-- If the amplifier can drive any layout that the search found, one of those is chosen, and none that
-  it can drive is more even, or as even with less wire. The same goes for the best of each shape.
-  Those are the layouts that are counted as compared.
+- A layout's wire is one closed circuit.
+- If the amplifier can drive any layout that was compared, one of those is chosen. None of the
+  others is more even, or as even with less wire. The same goes for the best of each shape.
 - In every seating, the calculated current and voltage are within the amplifier's ratings, for the
   chosen layout and for the best of each shape. All the seatings have the same whole number of
   turns, up to `max_turns`.
-- Reducing a current costs no good seat in any seating, and takes the fewest steps that will do with
-  those turns. No other number of turns that will do has a smaller largest reduction, and no smaller
-  number has the same. A layout with a field in every seating is only rejected if no allowed number
-  of turns will do.
-- Without `--one-current`, no other current, in steps of 0.1 dB, makes more of a seating's seats
-  good. With it, all the seatings get the same current, printed alike, and no other makes more seats
-  good in all. That leaves out seats with no field at all.
-- The chosen layout's wire length, and each seating's current, voltage, counts and spread, are
-  worked out from its own circuit, for that seating's current. Each seat's level is worked out from
-  that circuit and its turns, for its seating's current as it's rounded for printing.
-- A seating's counts of weak, good and too strong add up to its number of seats, and each counts
-  just those of the seats' levels that are in its range. A layout's counts are their sums, and its
-  spread is the widest of theirs.
-- A layout is only named as out of reach if the amplifier can't drive it, and it's more even than
-  the choice. If any that was compared is more even than the choice, the most even one is named.
-  None of its currents is a reduced one.
+- Reducing a current costs no good seat, and takes the fewest steps that fit the ratings with those
+  turns. The turns are those whose largest reduction is least, and then the fewest.
+- A layout with a field in every seating is only rejected if no allowed number of turns can drive
+  it, even reduced, without losing a good seat.
+- No current that's a whole number of 0.1 dB steps higher or lower gives a seating more good seats,
+  not counting seats with no field at all. A current between two steps sometimes gives a few more
+  (see [REVIEWS.md](REVIEWS.md)). With `--one-current`, this holds for all the seatings' seats
+  together, and every seating gets the same current.
+- The chosen layout's wire length, currents, voltages, counts and spreads are worked out from its
+  own circuit. Each seat's level is for that circuit, its turns and its seating's printed current.
+- Each seat is counted once in its seating, as weak, good or too strong, according to its level. A
+  layout's counts are the sums of its seatings', and its spread is the widest of theirs.
+- Advice on a larger amplifier is for the most even layout that was compared, at its full currents.
+  There's advice just when the amplifier can't drive that layout, or any other that's as even.
 - The chosen click is one that the knob has, and its calculated current and voltage are within the
   ratings. Of the clicks that fit them, it's the nearest to the printed current, or the lower of
-  two. A click is given if any fits. With `--one-current`, all the seatings get the same one.
-- The report's part on the layout is written for the chosen one, and for each seating. If any of a
-  seating's seats is weak, it makes a list of seats, from readings that include every weak one. The
-  step that marks seats on the map leaves a `W` in each weak seat's cell, even a shared one.
-- Once the JSON is parsed, the step that reads forbidden areas keeps each one whole. The step that
-  reads seatings keeps each one and its name. The step that reads seats gives a seating as many as
-  were listed for it, shared ones included, with no two at the same place and height. The step
-  that reads routes gives just the stretches from each listed point to the next.
+  two. A click is chosen if any fits. With `--one-current`, all the seatings get the same one.
+- The report describes the chosen layout, and leaves out no seating. Every weak seat is passed to
+  its seating's list of seats. When seats are marked on the map, no other seat's mark hides a `W`.
+- The steps that read the file keep every seating and its name, every forbidden area in full, and
+  just the stretches of route that were listed. A seating gets as many seats as were listed for it,
+  shared ones included, with no two at the same place and height.
 
-The proofs take the formulas for the field, the level, the current, the impedance and a turn's
-length as they're written. They don't cover the search, or how the report's text is put together.
-Nor do they rule out that a run stops with a panic.
+What the proofs leave out:
+- **How the seats fare at a click.** All that's said of seats is for the Current line. At the click
+  on the Knob line, good seats can be weak or too strong, and with few clicks all of them can.
+- The formulas for the field, the level, the current, the impedance and a turn's length, which are
+  taken as they're written.
+- The search for layouts, the rest of reading the file, and how the report's text is put together.
+  These are only tested, as listed below.
+- That a run never stops with a panic.
 
 **Checked on every run.** Each check is proved to let nothing wrong through. If one failed, the
 program would stop without printing a layout.
@@ -191,12 +191,16 @@ program would stop without printing a layout.
 - The resistance, inductance and voltage, against handbook formulas and a sum of small steps.
 - That the search finds every layout once, against brute-force models, for up to four routes each
   way. One of them checks that a search that's cut short still has the outermost rings.
+- That a full current puts 400 mA/m midway between the good seats, and is the smaller of two that
+  serve as many. Reductions and rejections start from that current.
 - How many layouts are counted as rejected, and the exit codes.
 - That advice on a larger amplifier is for the largest of the currents, and that `--one-current`
   is passed on from the command line.
 - That `clicks` changes nothing but the Knob lines, and that the digits of the current and of `amps`
   are read exactly when clicks are compared.
-- The rest of reading the file, and printing the report and the map.
+- The rest of reading the file, such as the ratings, `clicks` and where each seat is.
+- Printing the report and the map, including that each seating's block has its own figures and
+  click.
 
 A separate checker, [test/random_halls.py](test/random_halls.py), reads the reports for 600 random
 halls, half of them measured to the millimeter and with fractional ratings. It checks the path and
