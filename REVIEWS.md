@@ -58,3 +58,49 @@ The first two have `"seats": [{"name": "Seat", "at": [2, 1.5], "columns": 9, "ro
 - Time. Five routes each way take 3 s with 150 seats, and 11 s with 12 such seatings and 1,000
   turns. A curved wall in 10 cm steps takes 11 s. `--effort 20` on seven routes each way takes 24 s
   and 2 GB, but with 12 seatings 2 minutes and 5 GB, where README.md says a minute and 4 GB.
+
+## 2027-01-08, of 43f08d5
+No new bug, and three more gaps for the owner to decide. The code hasn't changed since the review
+above, so its findings still stand. Each hall below is this one, with the changes that it names:
+
+    {"room": {"width": 12, "length": 8}, "routes": [[[0, 0], [12, 0], [12, 8], [0, 8], [0, 0]]],
+     "amplifier": {"amps": 4, "volts": 3.7},
+     "seats": [{"name": "Seat", "at": [2, 1.5], "columns": 9, "rows": 6, "spacing": [1, 1]}]}
+
+As it stands, it gets 1 turn at 3.94 A and 3.38 V, and all 54 seats are good.
+
+### For the owner to decide
+1. **Should one seat be able to cost everyone else their loop?** Add the seat
+   `{"name": "Greeter", "at": [6, 0.3]}`. The report says "No layout", and advises a larger
+   amplifier. Yet 3.94 A on the same wire still makes 54 of the 55 seats good. Add the route
+   `[[3, 0], [3, 8]]` too, and it tells us to lay a smaller loop, with 12 weak seats and 43 good.
+
+   This follows the ticket's rule that a layout is rejected if turning it down loses any good seat.
+   But the report never says that our own amplifier would serve all but one. Of 300 random halls
+   that were filled with seats, 189 got a layout. In 22 of those, a rejected layout had more good
+   seats at a current that the amplifier can supply.
+2. **Should a search that's cut short always try the plain rectangles?** Make the room 30 by 20 m,
+   with a route every meter each way, and start the seats at `[11, 7.5]`. The report says "No
+   layout", even with `--effort 20`, and advises an amplifier of 10.24 A and 23.59 V. Yet the
+   rectangle from (9, 6) to (21, 14) is on those routes, and makes all 54 seats good at 3.94 A.
+   With a route every 2 m, the program finds a layout with 54 good seats. README.md and the report's
+   last lines do say to list fewer routes, but the advice to buy comes first.
+3. **Should the map always show a forbidden area?** Forbid a doorsill, `{"from": [3, 0], "to":
+   [4, 0.1]}`, and add the way around it, `[[2.5, 0], [2.5, 0.15], [4.5, 0.15], [4.5, 0]]`. The map
+   has no `#`, and its wire runs straight through the doorway, since the detour is under half a row
+   deep. The listed points are right, so this only misleads someone who goes by the map.
+
+### What was tried, and found right
+- 1,500 random halls with doors, pillars, aisles and up to four seatings. Each was mirrored, had its
+  axes swapped, and had its routes split, doubled and shuffled and its seatings reversed. The
+  table's counts, spreads and wire lengths never changed. More voltage never gave a less even layout.
+- The advice on a larger amplifier, in the 852 of those that had any. With just the advised ratings,
+  each got the promised good seats and spread, and no further advice.
+- 296 mazes of routes with forbidden areas, 292 of which cut the search short. None panicked. By
+  test/model.py, each printed path was closed and permitted, fit the ratings, and gave the listed
+  levels. Half of them had routes along the walls and a middle aisle, and never did worse than with
+  those alone. `--effort 3` was never worse than 1, in the 60 that tried it.
+- Every seat's mark on 543 maps, against the list of seats.
+- Bad, repeated and misspelled options, odd file names, and wide, combining and right-to-left names.
+- Time. Grids of routes down to 0.3 m apart took about a second or less. A round hall in 10 cm
+  steps, with up to four aisles each way, took at most 13 s.
