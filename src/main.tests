@@ -319,6 +319,18 @@ test "no click is given if they all need too much voltage" with scenarios {
   check_knobs(seatings, 1, [no_click, no_click])
 }
 
+test "a click that leaves good seats weak brings a warning, and a list of them" with scenarios {
+  check_case("weak_at_click")
+}
+
+test "only a seating whose verdicts change at the click gets a warning" with scenarios {
+  check_case("dancers_at_click", "--one-current")
+}
+
+test "even with --all-seats, the click's list has just the seats that change" with scenarios {
+  check_case("all_seats_at_click", "--all-seats")
+}
+
 test "a bad number of clicks exits with 2, and says where" with scenarios {
   with_tool(() => {
     outcome = run_command("", input: with_clicks(lunch, each("0", "12.5")))
