@@ -104,6 +104,19 @@ def level_text(level):
     return "no signal" if level < -600 else f"{level / 10:+} dB" if level else "0.0 dB"
 
 
+def counts_text(verdicts):
+    return ", ".join(f"{verdicts.count(name)} {name}" for name in ("weak", "good", "too strong"))
+
+
+def place_text(seat):
+    return "({:g}, {:g})".format(*seat["at"])
+
+
+def table_text(rows):
+    widths = [max(map(len, column)) for column in zip(*rows)]
+    return "".join(f"  {'  '.join(map(str.ljust, row, widths)).rstrip()}\n" for row in rows)
+
+
 def check_path(hall, runs):
     assert runs[0][0] == runs[-1][1], "the circuit isn't closed"
     for a, b in runs:
@@ -148,8 +161,7 @@ def check_seats(hall, runs, amps, turns, report):
         assert (printed, verdict) == (level_text(level), verdict_of(level)), seat
 
     verdicts = [verdict for *_, verdict in rows]
-    counts = ", ".join(f"{verdicts.count(name)} {name}" for name in ("weak", "good", "too strong"))
-    assert f"Seats    {counts}\n" in report
+    assert f"Seats    {counts_text(verdicts)}\n" in report
     check_map(hall, verdicts, report)
 
 

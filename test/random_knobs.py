@@ -1,5 +1,5 @@
 #!/usr/bin/env python3
-"""Gives the amplifiers of random halls a knob, and checks the built program's Knob lines."""
+"""Gives the amplifiers of random halls a knob, and checks what that adds to their reports."""
 import collections
 import json
 import multiprocessing
@@ -7,57 +7,118 @@ import random
 import re
 from fractions import Fraction
 
-from model import click_currents, impedances, in_millimeters, nearest_clicks
-from random_halls import millimeter_hall, run_program, whole_meter_hall
+from model import (click_currents, field, impedances, in_millimeters, level_of, nearest_clicks,
+                   seats_in, verdict_of)
+from random_halls import (counts_text, level_text, millimeter_hall, place_text, run_program,
+                          seat_rows, table_text, whole_meter_hall)
 from random_seatings import seated_hall
 
 NO_CLICK = "none: even the lowest click needs too much voltage"
 CURRENT = r"^  Current  (\S+) A"
 
-# This many Knob lines have to be decided in each way, or the checks would show little.
-FEWEST_LINES = {"nearest": 500, "tie": 50, "too much voltage": 100, "none": 50}
+# This many Knob lines have to be decided in each way, and this many seats have to change in each
+# way at a click, or the checks would show little.
+FEWEST_WAYS = {
+    "nearest": 500,
+    "tie": 50,
+    "too much voltage": 100,
+    "none": 50,
+    "good to weak": 100,
+    "good to too strong": 100,
+    "weak to good": 20,
+    "too strong to good": 20,
+}
+
+
+def wire_of(report):
+    """The printed runs and turns."""
+    heading, directions = report.split("\n\n")[:2]
+    points = [in_millimeters(*point) for point in re.findall(r"\((\S+), (\S+)\)", directions)]
+    return list(zip(points, points[1:])), int(re.search(r"Turns +(\d+)", heading)[1])
 
 
 def ohms_of(hall, report):
-    """For the printed wire and turns."""
-    heading, directions = report.split("\n\n")[:2]
-    points = [in_millimeters(*point) for point in re.findall(r"\((\S+), (\S+)\)", directions)]
-    turns = int(re.search(r"Turns +(\d+)", heading)[1])
-    return impedances(hall, list(zip(points, points[1:])))[turns]
+    runs, turns = wire_of(report)
+    return impedances(hall, runs)[turns]
 
 
-def expected_knob(amplifier, printed, ohms):
-    """What the line should say, and how that was decided."""
+def levels_at(amps, seats, report):
+    runs, turns = wire_of(report)
+    return [level_of(field(runs, seat) * float(amps) * turns) for seat in seats]
+
+
+def expected_click(amplifier, printed, ohms):
+    """The click, if there's one, and how that was decided."""
     currents = click_currents(amplifier)
     fitting = {click: amps for click, amps in currents.items() if amps * ohms <= amplifier["volts"]}
     if not fitting:
-        return NO_CLICK, "none"
+        return None, "none"
 
     click, *tied = nearest_clicks(fitting, printed)
-    way = ("too much voltage" if click != nearest_clicks(currents, printed)[0]
-           else "tie" if tied else "nearest")
-    return f"click {click} of {amplifier['clicks']}", way
+    return click, ("too much voltage" if click != nearest_clicks(currents, printed)[0]
+                   else "tie" if tied else "nearest")
+
+
+def blocks_of(hall, report):
+    """Each seating's seats, and its part of the report, from its figures to its last list."""
+    if report.startswith("No layout"):
+        return []
+    top, *blocks = re.split(r"^(?=Seating: )", report.split("The best of each")[0], flags=re.M)
+    return zip(seats_in(hall), blocks, strict=True) if blocks else [(hall["seats"], top)]
+
+
+def expected_block(hall, seats, block, report):
+    """What a block of the report without `clicks` should become, and how that was decided."""
+    amplifier, printed = hall["amplifier"], re.search(CURRENT, block, re.M)[1]
+    click, way = expected_click(amplifier, printed, ohms_of(hall, report))
+    if not click:
+        return block.replace("  Voltage  ", f"  Knob     {NO_CLICK}\n  Voltage  "), [way]
+
+    levels = levels_at(click_currents(amplifier)[click], seats, report)
+    verdicts = [verdict_of(level) for level in levels_at(printed, seats, report)]
+    changes = sorted(((level, seat, before) for level, seat, before in zip(levels, seats, verdicts)
+                      if verdict_of(level) != before), key=lambda change: change[0])
+    lines = f"  Knob     click {click} of {amplifier['clicks']}\n"
+    if changes:
+        lines += f"  Warning  at that click: {counts_text([verdict_of(each) for each in levels])}\n"
+        rows = [[seat["name"], place_text(seat), level_text(level), verdict_of(level)]
+                for level, seat, _ in changes]
+        block += f"Seats that change at click {click}, against the standard 400 mA/m:\n"
+        block += f"{table_text(rows)}\n"
+    return (block.replace("  Voltage  ", f"{lines}  Voltage  "),
+            [way, *(f"{before} to {verdict_of(level)}" for level, _, before in changes)])
+
+
+def check_weak_seats(hall, report):
+    """Whoever sets the knob as it says has been told of every seat that's then weak."""
+    for seats, block in blocks_of(hall, report):
+        if knob := re.search(r"^  Knob     click (\d+)", block, re.M):
+            levels = levels_at(click_currents(hall["amplifier"])[int(knob[1])], seats, report)
+            listed = {name for name, *_, verdict in seat_rows(block) if verdict == "weak"}
+            assert listed >= {seat["name"] for seat, level in zip(seats, levels) if level < -30}
 
 
 def run_and_check(hall, options, clicks, **ratings):
-    """Returns how each Knob line was decided."""
+    """Returns how each Knob line was decided, and how seats changed at its click."""
     amplifier = {**hall["amplifier"], **ratings}
     plain = run_program({**hall, "amplifier": amplifier}, *options)
-    amplifier["clicks"] = clicks
-    run = run_program({**hall, "amplifier": amplifier}, *options)
-    knobs = [expected_knob(amplifier, printed, ohms_of(hall, plain.stdout))
-             for printed in re.findall(CURRENT, plain.stdout, re.M)]
-    lines = (f"  Knob     {text}\n" for text, _ in knobs)
-    expected = re.sub(r"^(?=  Voltage  )", lambda _: next(lines), plain.stdout, flags=re.M)
+    hall = {**hall, "amplifier": {**amplifier, "clicks": clicks}}
+    run = run_program(hall, *options)
+    expected, ways = plain.stdout, []
+    for seats, block in blocks_of(hall, plain.stdout):
+        with_knob, its_ways = expected_block(hall, seats, block, plain.stdout)
+        expected = expected.replace(block, with_knob)
+        ways += its_ways
     try:
-        assert plain.returncode == (0 if knobs else 1)
+        check_weak_seats(hall, run.stdout)
+        assert plain.returncode == (0 if ways else 1)
         assert (run.returncode, run.stdout, run.stderr) == (plain.returncode, expected, "")
         if "--one-current" in options:
             assert len(set(re.findall(r"^  Knob .*", run.stdout, re.M))) <= 1
     except Exception:
-        print(f"{options} {json.dumps({**hall, 'amplifier': amplifier})}\n{run.stdout}{run.stderr}")
+        print(f"{options} {json.dumps(hall)}\n{run.stdout}{run.stderr}")
         raise
-    return [way for _, way in knobs]
+    return ways
 
 
 def try_hall(seed):
@@ -86,5 +147,5 @@ def try_hall(seed):
 if __name__ == "__main__":
     with multiprocessing.Pool(4) as pool:
         counts = collections.Counter(sum(pool.map(try_hall, range(600)), []))
-    for way, fewest in FEWEST_LINES.items():
-        assert counts[way] >= fewest, f"too few were decided by: {way}, in {counts}"
+    for way, fewest in FEWEST_WAYS.items():
+        assert counts[way] >= fewest, f"too few were: {way}, in {counts}"

@@ -9,8 +9,8 @@ from decimal import Decimal
 
 from model import assess_seatings, in_millimeters, layouts, seats_in
 from random_halls import (NO_CIRCUIT, NO_DRIVE, SHAPES, check_advice, check_path, check_seats,
-                          check_usual_report, current_text, drivable, millimeter_hall, most_even_of,
-                          rounding_of, run_program, spread_text, whole_meter_hall)
+                          check_usual_report, counts_text, current_text, drivable, millimeter_hall,
+                          most_even_of, rounding_of, run_program, spread_text, whole_meter_hall)
 
 # With and without --one-current, this many halls have to reach each outcome.
 FEWEST_HALLS = {
@@ -62,7 +62,7 @@ def check_layout(hall, report, most_even, one_current):
     assert wiring.unevenness() == most_even.unevenness(), "a more even layout could be driven"
     drives, verdicts = wiring.drive_for(amplifier), sum(wiring.verdicts(), [])
     turns = drives[0].turns
-    counts = ", ".join(f"{verdicts.count(name)} {name}" for name in ("weak", "good", "too strong"))
+    counts = counts_text(verdicts)
     wire = re.fullmatch(rf".*\n  Turns  {turns}\n  Wire   (\S+) m .*\n  Seats  {counts} in all",
                         heading)[1]
     needed = round(turns * sum(math.dist(a, b) for a, b in runs) + 2000 * hall["wire"]["lead"])
