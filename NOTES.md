@@ -4,11 +4,6 @@
 - Is a lower click what you want when the nearest one needs more voltage than the amplifier has? The
   ticket on clicks asks for the nearest, but rule 3 outranks it. So the Knob line gives the nearest
   click that fits, or says that there's none.
-- Should the Knob line warn when its click would change a seat's verdict? The ticket keeps the rest
-  of the report as it was, so seats are judged at the printed current, and rules 4, 6, 7 and 9 are
-  read as being about that current. At the click, a seat that's listed as good can be weak or too
-  strong, and nothing in the report says so. With 20 clicks, about one random hall in five had fewer
-  good seats at the click.
 
 ## Rules that must always hold
 1. The wire is one closed circuit, laid a whole number of times. That one wire, with one number of
@@ -20,7 +15,7 @@
    seat is hidden from us.
 5. No layout that was compared, and that our amplifier can drive, is more even than the one we get.
 6. The level and the verdict given for a seat are what the printed wire and turns, and its
-   seating's printed current, make there.
+   seating's printed current, make there. A list that names another current is for that one.
 7. Turning the current down never costs us a good seat, and never leaves us over either rating.
 8. A layout that makes a field in every seating is never rejected if, with some allowed number of
    turns, our amplifier can drive each seating at some step with all of its good seats still good.
@@ -28,7 +23,9 @@
    from that wire.
 10. Any click that we're given is one that our knob has.
 11. With `--one-current`, every seating has the same Knob line.
-12. Apart from its Knob lines, a report is the same with `clicks` as without.
+12. Apart from its Knob and Warning lines, and its lists of the seats that change at a click, a
+    report is the same with `clicks` as without.
+13. Every seat that's weak at the click we're given is listed as weak.
 
 ## Other rules
 - Only listed seats are judged, so a loop may leave out a dance floor, or be much too strong there.
@@ -70,6 +67,9 @@
 - With `clicks`, a Knob line comes just before each Voltage line. Of the clicks that fit both
   ratings, it gives the one whose current is nearest to the printed current, or the lower of two.
   Distances are exact, for the current and `amps` as the Current line has them.
+- Seats are judged at a click's exact current, and compared with their verdicts at the printed one.
+  Any change brings the Warning line and the list, even one for the better. Seats with the same
+  level are listed in the file's order.
 - If even click 1 needs too much voltage, the Knob line says so, and the exit code is still 0.
 - If a rejected layout is more even than the chosen one, the report says what its largest full
   current would need, rounded up.

@@ -120,7 +120,7 @@ changes nothing for a file without `seatings`.
 If the amplifier's knob isn't marked in amps, say how many equal clicks it has, as in
 `"amplifier": {"amps": 5, "volts": 12, "clicks": 20}`. Click k gives `amps` × k / `clicks`, so the
 last gives all of `amps`. The report then has a Knob line before each Voltage line, one for each
-seating, and is otherwise the same:
+seating:
 
     Current  2.18 A (the amplifier has 5 A)
     Knob     click 9 of 20
@@ -132,10 +132,14 @@ would, it gives the highest that doesn't. If even click 1 would, it says:
 
     Knob     none: even the lowest click needs too much voltage
 
-**The voltage, the seats and the map are for the Current line, and not for the click.** Here click 9
-is 2.25 A, which makes every seat 0.3 dB stronger. So a good seat that's near either limit can be
-weak or too strong at the click, and a knob with few clicks can be far out. `--all-seats` shows how
-much each seat has to spare.
+The voltage, the Seats line, the map and the usual list are for the Current line, and not for the
+click. Here click 9 is 2.25 A, which makes every seat 0.3 dB stronger. If a click changes any seat's
+verdict, a line straight after the Knob line gives the seating's counts at that click:
+
+    Warning  at that click: 12 weak, 42 good, 0 too strong
+
+The seats that change are then listed after that seating's map and any other list, weakest first,
+with their levels and verdicts at the click. The rest of the report is the same as without `clicks`.
 
 ## How far to trust it
 **Proved**
@@ -196,8 +200,8 @@ program would stop without printing a layout.
 - How many layouts are counted as rejected, and the exit codes.
 - That advice on a larger amplifier is for the largest of the currents, and that `--one-current`
   is passed on from the command line.
-- That `clicks` changes nothing but the Knob lines, and that the digits of the current and of `amps`
-  are read exactly when clicks are compared.
+- That `clicks` changes nothing but the Knob lines, the warnings and their lists, and that the
+  digits of the current and of `amps` are read exactly when clicks are compared.
 - The rest of reading the file, such as the ratings, `clicks` and where each seat is.
 - Printing the report and the map, including that each seating's block has its own figures and
   click.
@@ -211,7 +215,7 @@ ones that just don't, both for its own current and for the lowest that it could 
 [test/random_seatings.py](test/random_seatings.py) does likewise for 150 halls with seatings, with
 and without `--one-current`, and with ratings around the lowest currents.
 [test/random_knobs.py](test/random_knobs.py) compares the reports for 600 halls with and without
-`clicks`, and works out each Knob line for itself. It also tries ratings that make a tie, and ones
-that only just do for a click, or just don't.
+`clicks`, and works out each Knob line, and each seat's level at the click, for itself. It also
+tries ratings that make a tie, and ones that only just do for a click, or just don't.
 
 Nothing has been compared with a real loop.

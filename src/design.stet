@@ -248,8 +248,26 @@ pub fn Design.printed_amps(self, hall: Hall) -> List<Text> {
   amps_texts(hall, @tunings, fields)
 }
 
-// A seat's level at the printed current.
+// A seat's level at some current.
 pub data Reading { seat: Seat, level: Int }
+
+// For the seating at position `at`, if the amplifier is set to `amps`.
+pub fn Design.readings_at(self, hall: Hall, at: Size, amps: F64) -> List<Reading> {
+  require at < hall.seatings.size
+
+  claim result.size == hall.seatings[at].seats.size
+  claim every index, seat in hall.seatings[at].seats {
+    result[index].seat == seat
+      and result[index].level
+        == level_of(vertical_field(@layout.circuit.segments(), seat.ear) * amps * F64(@turns))
+  }
+
+  segments = @layout.circuit.segments()
+  hall.seatings[at].seats.map(seat => Reading {
+    seat,
+    level: level_of(vertical_field(segments, seat.ear) * amps * F64(@turns)),
+  })
+}
 
 // For the seating at position `at`, whose current is printed as `amps`.
 pub fn Design.readings(self, hall: Hall, at: Size, amps: Str) -> List<Reading> {
@@ -275,12 +293,7 @@ pub fn Design.readings(self, hall: Hall, at: Size, amps: Str) -> List<Reading> {
     counts_agree(result, seat_levels(hall, @layout.circuit)[at], @tunings[at].coverage.gain)
   }
 
-  current = read_back(amps)
-  segments = @layout.circuit.segments()
-  hall.seatings[at].seats.map(seat => Reading {
-    seat,
-    level: level_of(vertical_field(segments, seat.ear) * current * F64(@turns)),
-  })
+  @readings_at(hall, at, read_back(amps))
 }
 
 // Levels that are judged alike, seat by seat, have the same counts.

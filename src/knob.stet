@@ -3,10 +3,14 @@ import big { Integer }
 import ./amplifier { Amplifier, Clicks, Drive }
 import ./figures { read_exactly }
 
+pub fn amps_at(click: Clicks, clicks: Clicks, amplifier: Amplifier) -> F64 {
+  // Dividing first makes the last click exactly the rating, and not a rounding error over it.
+  amplifier.amps * (F64(click) / F64(clicks))
+}
+
 // What the same wire and turns would draw at a click.
 fn drive_at(click: Clicks, clicks: Clicks, amplifier: Amplifier, drive: Drive) -> Drive {
-  // Dividing first makes the last click exactly the rating, and not a rounding error over it.
-  amps = amplifier.amps * (F64(click) / F64(clicks))
+  amps = amps_at(click, clicks, amplifier)
   Drive { ..drive, amps, volts: drive.volts * (amps / drive.amps) }
 }
 

@@ -12,6 +12,7 @@ import ./knob { nearest_click }
 import ./plan { Plan, Summary }
 import ./search { Layout }
 import ./tuning { Tuning }
+import ./warning { Warning, warning_for }
 
 const points_per_line = 5
 
@@ -46,7 +47,16 @@ fn knob_text(click: Clicks?, clicks: Clicks) -> Text {
   "click {number} of {clicks}"
 }
 
-fn drive_rows(hall: Hall, tuning: Tuning, amps: Str) -> List<List<Text>> {
+fn warning_text(readings: [Reading]) -> Text {
+  verdicts = readings.map(reading => verdict(reading.level))
+  "at that click: " + counts_text(
+    verdicts.count(judged => judged == :weak),
+    verdicts.count(judged => judged == :good),
+    verdicts.count(judged => judged == :too_strong),
+  )
+}
+
+fn drive_rows(hall: Hall, tuning: Tuning, amps: Str, warning: Warning?) -> List<List<Text>> {
   // There's a Knob line just if we gave `clicks`, and it's for our knob and this current.
   claim if hall.amplifier.clicks is none { knob_text never called } else { knob_text called }
   claim before knob_text(click, clicks) {
@@ -63,6 +73,8 @@ fn drive_rows(hall: Hall, tuning: Tuning, amps: Str) -> List<List<Text>> {
   if amplifier.clicks is some(clicks) {
     rows.push(["Knob", knob_text(nearest_click(clicks, amplifier, tuning.drive, amps), clicks)])
   }
+
+  if warning is some(at_click) { rows.push(["Warning", warning_text(at_click.readings)]) }
 
   volts = volts_text(tuning.drive, amplifier)
   rows + [["Voltage", "{volts} V at {test_hertz} Hz (it has {amplifier.volts} V)"]]
@@ -87,6 +99,9 @@ fn coverage_rows(coverage: Coverage) -> List<List<Text>> {
 }
 
 fn headline(hall: Hall, design: Design, currents: [Text]) -> Text {
+  require design.suits(hall.amplifier), design.tunings.size == hall.seatings.size
+  proved require currents == design.printed_amps(hall)
+
   var wire = "{length_text(design.wire_length)} of {hall.wire.cross_section} mm2 copper"
   if hall.wire.lead > 0 {
     wire += ", including both wires of the {meters(hall.wire.lead)} m lead"
@@ -95,7 +110,8 @@ fn headline(hall: Hall, design: Design, currents: [Text]) -> Text {
   // A seating with no name has no block of its own, so its figures go here.
   var rows: List<List<Text>> = [["Turns", "{design.turns}"]]
   if hall.seatings[0].name is none {
-    rows += drive_rows(hall, design.tunings[0], currents[0])
+    warning = warning_for(hall, design, 0, currents[0])
+    rows += drive_rows(hall, design.tunings[0], currents[0], warning)
     rows.push(["Wire", wire])
     rows += coverage_rows(design.tunings[0].coverage)
   } else {
@@ -165,7 +181,7 @@ fn near_miss(design: Design) -> Text {
     + "it needs {need_text(drive.amps)} A and {need_text(drive.volts)} V.\n"
 }
 
-// The block, the map and the list for the seating at position `at`, whose current is `amps`.
+// The block, the map and the lists for the seating at position `at`, whose current is `amps`.
 fn seating_sections(
   hall: Hall,
   design: Design,
@@ -185,9 +201,10 @@ fn seating_sections(
   }
 
   tuning = design.tunings[at]
+  warning = warning_for(hall, design, at, amps)
   var sections = List<Text>()
   if hall.seatings[at].name is some(name) {
-    rows = drive_rows(hall, tuning, amps) + coverage_rows(tuning.coverage)
+    rows = drive_rows(hall, tuning, amps, warning) + coverage_rows(tuning.coverage)
     sections.push("Seating: {name}\n" + columns(rows))
   }
 
@@ -197,6 +214,11 @@ fn seating_sections(
     sections.push(seat_list("All seats", readings))
   } else if tuning.coverage.good < readings.size {
     sections.push(seat_list("Seats that aren't good", troubled(readings)))
+  }
+
+  if warning is some(Warning { click, changed, .. }) {
+    weakest_first = changed.sorted_by(reading => reading.level)
+    sections.push(seat_list("Seats that change at click {click}", weakest_first))
   }
 
   sections

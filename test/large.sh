@@ -46,7 +46,7 @@ for option in '' --one-current; do
   # And the most clicks.
   "$PROGRAM" knob.json $option > out
   [ "$(grep -c '^  Knob     click [0-9]* of 1000$' out)" = 12 ]
-  grep -v '^  Knob ' out | cmp - report
+  sed '/^  Knob /d; /^  Warning /d; /^Seats that change at click /,/^$/d' out | cmp - report
 done
 
 # A loop around the largest room would need tens of kilovolts.
