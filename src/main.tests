@@ -158,7 +158,15 @@ test "the current goes down until a good seat is at -3.0 dB, and no further" wit
 
     refused = run_chairs(3.42, 3.7)
     expect refused.exit_code == 1 and refused.stdout.contains("perimeter     1         1\n")
-    expect refused.stdout.ends_with("With 1 turn, it needs 4.17 A and 3.78 V.\n")
+    expect refused.stdout.ends_with("""
+      Turned down, this amplifier could drive a perimeter with 52 good seats, giving up:
+        Chair #23  (6, 4)  weak
+        Chair #32  (6, 5)  weak
+
+      A larger amplifier could drive a perimeter with 54 good seats
+      and a spread of 2.7 dB. With 1 turn, it needs 4.17 A and 3.78 V.
+
+      """)
   })
 }
 
@@ -236,6 +244,18 @@ test "a shared seat is counted and listed in each seating" with scenarios {
 
 test "advice on a larger amplifier is for the largest full current" with scenarios {
   check_case("too_small", exit_code: 1)
+}
+
+test "with no layout, we hear which seats our amplifier could serve, turned down" with scenarios {
+  check_case("greeter", exit_code: 1)
+}
+
+test "a layout that's better turned down is named, but isn't chosen" with scenarios {
+  check_case("greeter_smaller_loop")
+}
+
+test "a shared seat is given up in each seating" with scenarios {
+  check_case("greeter_shared", "--one-current", exit_code: 1)
 }
 
 test "--one-current gives every seating the same current" with scenarios {

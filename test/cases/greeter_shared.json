@@ -1,0 +1,14 @@
+{
+  "room": {"width": 12, "length": 8},
+  "routes": [[[0, 0], [12, 0], [12, 8], [0, 8], [0, 0]]],
+  "amplifier": {"amps": 4, "volts": 3.7},
+  "seats": [{"name": "Greeter", "at": [6, 0.3]}],
+  "seatings": [
+    {"name": "Lunch", "seats": [
+      {"name": "Seat", "at": [2, 1.5], "columns": 9, "rows": 6, "spacing": [1, 1]}
+    ]},
+    {"name": "Cards", "seats": [
+      {"name": "Table", "at": [5, 3], "columns": 2, "rows": 2}
+    ]}
+  ]
+}
