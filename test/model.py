@@ -150,6 +150,7 @@ class Design:
     gain: int  # of the full current, in tenths of a decibel above one ampere in one turn
     ohms: dict  # for each number of turns
     fields: list  # at each seat, for one ampere in one turn
+    length: float  # of one turn, in millimeters
 
     def verdicts(self, ampere_turns):
         return [verdict_of(level_of(each * ampere_turns)) for each in self.fields]
@@ -184,6 +185,14 @@ class Design:
                 return self.drive(steps, min(turns for turns in reach if needed <= reach[turns]))
         return None
 
+    def steps_to_fit(self, amplifier, turns):
+        """The fewest that fit both ratings, however many good seats they cost."""
+        reach = turns * min(amplifier["amps"], amplifier["volts"] / self.ohms[turns])
+        return max(math.ceil(self.gain - 200 * math.log10(reach)), 0)
+
+    def turned_down(self, amplifier):
+        return Wiring([self], [self]).turned_down(amplifier)
+
 
 def assess(hall, runs):
     """Tries each seat as the weakest good one. None if no seat has any field."""
@@ -196,7 +205,8 @@ def assess(hall, runs):
     good = max(groups, key=lambda group: (len(group), min(group)))
     gain = math.ceil(-(min(good) + max(good)) / 2)
     spread = min(max(levels) - min(levels), 601)
-    return Design(len(good), spread, gain, impedances(hall, runs), fields)
+    length = sum(math.dist(*run) for run in runs)
+    return Design(len(good), spread, gain, impedances(hall, runs), fields, length)
 
 
 @dataclass(eq=False)
@@ -239,6 +249,15 @@ class Wiring:
                    for turns in self.seatings[0].ohms]
         return min(filter(all, choices), default=None,
                    key=lambda drives: (max(drive.steps for drive in drives), drives[0].turns))
+
+    def turned_down(self, amplifier):
+        """Its rank and each seating's verdicts, if good seats may be lost."""
+        _, turns = min((max(each.steps_to_fit(amplifier, turns) for each in self.deciders), turns)
+                       for turns in self.seatings[0].ohms)
+        verdicts = [own.verdicts(decider.ampere_turns(decider.steps_to_fit(amplifier, turns)))
+                    for own, decider in zip(self.seatings, self.deciders)]
+        good = sum(verdicts, []).count("good")
+        return (-good, self.spread, turns * self.seatings[0].length), verdicts
 
 
 def seats_in(hall):

@@ -10,7 +10,7 @@ import subprocess
 from decimal import Decimal
 
 from model import (assess, field, impedances, in_meters, in_millimeters, is_permitted, layouts,
-                   level_of, verdict_of)
+                   level_of, seats_in, verdict_of)
 
 SHAPES = ("perimeter", "figure-eight")
 NO_CIRCUIT = "No layout: the routes make no closed circuit that avoids the forbidden areas."
@@ -21,6 +21,7 @@ FEWEST_HALLS = {
     "Most even layout: perimeter": 30,
     "Most even layout: figure-eight": 30,
     "A larger amplifier": 30,
+    "Turned down": 30,
     "Reduced": 10,
     NO_DRIVE: 30,
     NO_CIRCUIT: 10,
@@ -241,6 +242,38 @@ def check_advice(report, designs, ours):
                    for need in needs)
 
 
+def turned_down_text(hall, shape, verdicts):
+    seatings = ([([each["name"]], seats) for each, seats in zip(hall["seatings"], seats_in(hall))]
+                if "seatings" in hall else [([], hall["seats"])])
+    rows = [[*name, seat["name"], place_text(seat), verdict]
+            for (name, seats), its_verdicts in zip(seatings, verdicts, strict=True)
+            for seat, verdict in zip(seats, its_verdicts, strict=True) if verdict != "good"]
+    good = sum(verdicts, []).count("good")
+    return (f"Turned down, this amplifier could drive a {shape} with {good} good "
+            f"seat{'s' * (good != 1)}, giving up:\n{table_text(rows)}")
+
+
+def check_turned_down(hall, report, by_shape, ours):
+    """If our amplifier could serve more seats with a rejected layout, we hear of the best."""
+    amplifier = hall["amplifier"]
+    offers = [(*design.turned_down(amplifier), shape) for shape in SHAPES
+              for design in by_shape[shape] if design and not design.drive_for(amplifier)]
+    best = min((rank for rank, _, _ in offers), default=None)
+    if best and -best[0] > (ours.good if ours else 0):
+        assert any(f"\n\n{turned_down_text(hall, shape, verdicts)}\nA larger amplifier" in report
+                   for rank, verdicts, shape in offers if rank == best)
+    else:
+        assert "Turned down" not in report
+
+
+def check_leaving_out(hall, report):
+    """Without the seats that would be given up, a run gets a layout that serves all the rest."""
+    if "Turned down" in report:
+        given_up = re.findall(r"^  (s\d+) ", report.split("Turned down")[1], re.M)
+        rest = [seat for seat in hall["seats"] if seat["name"] not in given_up]
+        assert f" 0 weak, {len(rest)} good, 0 too" in run_program({**hall, "seats": rest}).stdout
+
+
 def check(hall, report, by_shape):
     designs = sum(by_shape.values(), [])
     if not designs:
@@ -255,6 +288,7 @@ def check(hall, report, by_shape):
         assert report.startswith(NO_DRIVE)
     for shape in SHAPES:
         check_comparison(hall, report, shape, by_shape[shape])
+    check_turned_down(hall, report, by_shape, ours)
     check_advice(report, designs, ours)
 
 
@@ -269,6 +303,7 @@ def run_and_check(hall, by_shape):
         assert run.returncode == (1 if run.stdout.startswith("No layout") else 0)
         check(hall, run.stdout, by_shape)
         check_usual_report(run_program(hall).stdout, run.stdout)
+        check_leaving_out(hall, run.stdout)
     except Exception:
         print(f"{json.dumps(hall)}\n{run.stdout}{run.stderr}")
         raise

@@ -9,14 +9,16 @@ from decimal import Decimal
 
 from model import assess_seatings, in_millimeters, layouts, seats_in
 from random_halls import (NO_CIRCUIT, NO_DRIVE, SHAPES, check_advice, check_path, check_seats,
-                          check_usual_report, counts_text, current_text, drivable, millimeter_hall,
-                          most_even_of, rounding_of, run_program, spread_text, whole_meter_hall)
+                          check_turned_down, check_usual_report, counts_text, current_text,
+                          drivable, millimeter_hall, most_even_of, rounding_of, run_program,
+                          spread_text, whole_meter_hall)
 
 # With and without --one-current, this many halls have to reach each outcome.
 FEWEST_HALLS = {
     "Most even layout: perimeter": 20,
     "Most even layout: figure-eight": 20,
     "A larger amplifier": 20,
+    "Turned down": 10,
     "Reduced": 10,
     NO_DRIVE: 10,
 }
@@ -112,6 +114,7 @@ def check(hall, report, by_shape, one_current):
         assert report.startswith(NO_DRIVE)
     for shape in SHAPES:
         check_comparison(hall, report, shape, by_shape[shape], one_current)
+    check_turned_down(hall, report, by_shape, ours)
     check_advice(report, wirings, ours)
 
 
