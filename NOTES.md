@@ -26,6 +26,7 @@
 12. Apart from its Knob and Warning lines, and its lists of the seats that change at a click, a
     report is the same with `clicks` as without.
 13. Every seat that's weak at the click we're given is listed as weak.
+14. What we're told our amplifier could drive, turned down, fits both ratings in every seating.
 
 ## Other rules
 - Only listed seats are judged, so a loop may leave out a dance floor, or be much too strong there.
@@ -71,10 +72,16 @@
   Any change brings the Warning line and the list, even one for the better. Seats with the same
   level are listed in the file's order.
 - If even click 1 needs too much voltage, the Knob line says so, and the exit code is still 0.
+- Each rejected layout with a field in every seating is also turned down, by the same rule for turns
+  and steps, except that good seats may be lost. If the most even of those has more good seats than
+  the chosen layout, or has any when there's none, the report names the seats that it gives up. It's
+  only advice, so rules 5 and 7 don't apply to it, and it takes no account of `clicks`.
+- The seats that are given up are all those that aren't good at the unrounded current, even if they
+  weren't good at the full one. They're in the file's order, with a seating's shared seats first.
 - If a rejected layout is more even than the chosen one, the report says what its largest full
   current would need, rounded up.
-- Seats that aren't good are listed weakest first. A map cell with several seats shows weak before
-  too strong, and too strong before good.
+- Under a map, seats that aren't good are listed weakest first. A map cell with several seats shows
+  weak before too strong, and too strong before good.
 - A block's seats are numbered from #1, west to east and then south to north.
 - A file is refused if it has an unknown field, anything outside the room, or a seating with no
   seats or with two at the same place and height. Shared seats count as part of each seating. A seat

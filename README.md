@@ -59,6 +59,17 @@ chosen one, the heading says so:
 Every seat is that much weaker, so a reduced loop has less margin for steel in the floor. Advice on
 a larger amplifier is only given for a rejected layout, and says what its full current needs.
 
+One awkward seat can get a layout rejected. So each rejected layout is also **turned down** until it
+fits both ratings, whatever good seats that costs. If the most even of those has more good seats
+than the chosen layout, or has any when there's no layout, the report says so:
+
+    Turned down, this amplifier could drive a perimeter with 54 good seats, giving up:
+      Greeter  (6, 0.3)  weak
+
+It isn't chosen for you. If you can do without those seats, leave them out of the file and run
+again, to get the wire and the current for the rest. To leave out part of a block, split the block.
+With `seatings`, each row begins with its seating's name.
+
 The **most even** layout has the most good seats, then the smallest spread from weakest to
 strongest, and then the least wire. Spreads of over 60 dB count as equal.
 

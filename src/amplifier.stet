@@ -137,6 +137,22 @@ pub fn Amplifier.best_turns(self, wire: Wire, load: Load, currents: [Needs]) -> 
   best
 }
 
+// The most ampere-turns that it can supply with this many turns, give or take a rounding error.
+pub fn Amplifier.reach(self, wire: Wire, load: Load, turns: Turns) -> F64 {
+  F64(turns) * min(@amps, @volts / wire.impedance(load, turns))
+}
+
+// Returns the number of turns with which it can make the strongest field.
+pub fn Amplifier.strongest_turns(self, wire: Wire, load: Load) -> Turns {
+  var strongest: Turns = 1, most = 0.0
+  for turns in 1..=wire.max_turns {
+    reach = @reach(wire, load, turns)
+    if reach > most { (strongest, most) = (turns, reach) }
+  }
+
+  strongest
+}
+
 // How many times larger the ratings would have to be.
 fn Amplifier.overload(self, drive: Drive) -> F64 { max(drive.amps / @amps, drive.volts / @volts) }
 

@@ -160,6 +160,12 @@ pub fn margin(levels: [Level], gain: Int) -> Size {
 // The current times the number of turns.
 pub fn ampere_turns(gain: Int) -> F64 { 10.0.pow(F64(gain) / 200.0) }
 
+// The gain of some ampere-turns that an amplifier can supply, rounded down.
+pub fn gain_of(supplied: F64) -> Int {
+  (200.0 * supplied.log10()).floor().to_int(high: 1200)
+    else panic("the most is 1,000 A in 1,000 turns")
+}
+
 // A range that has both ends of a sorted run has all of it.
 proof fn window_is_counted(rising: [Level], first: Int, last: Int, low: Int, high: Int) {
   require rising.is_sorted(), 0 <= first <= last < rising.size

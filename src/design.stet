@@ -10,7 +10,7 @@ import ./figures { amps_text, read_back }
 import ./hall { Hall, Seat, Seating }
 import ./impedance { Turns }
 import ./search { Layout }
-import ./tuning { Tuning, tune }
+import ./tuning { Tuning, tune, turn_down }
 
 // The sums of the seatings' counts, and the widest of their spreads.
 pub data Total { weak: Size, good: Size, too_strong: Size, spread: Spread }
@@ -79,6 +79,13 @@ pub spec fn Design.is_consistent(self, hall: Hall) -> Bool {
     and @wire_length == @turns * @layout.circuit.length() + 2 * hall.wire.lead
 }
 
+fn design_with(hall: Hall, layout: Layout, take tunings: List<Tuning>) -> Design {
+  turns = tunings[0].drive.turns
+  total = total_of(tunings)
+  wire_length = hall.wire.total_length(layout.circuit.length(), turns)
+  Design { layout, turns, tunings, total, wire_length }
+}
+
 // Returns none if the layout makes no field at any seat of some seating.
 pub fn assess(hall: Hall, layout: Layout) -> Design? {
   claim if result is some(design) {
@@ -105,11 +112,15 @@ pub fn assess(hall: Hall, layout: Layout) -> Design? {
 
   load = hall.wire.load(layout.circuit.segments())
   tunings = try tune(hall, load, seat_levels(hall, layout.circuit))
-  turns = tunings[0].drive.turns
-  total = total_of(tunings)
   proof seats_add_up(tunings, hall.seatings)
-  wire_length = hall.wire.total_length(layout.circuit.length(), turns)
-  Design { layout, turns, tunings, total, wire_length }
+  design_with(hall, layout, tunings)
+}
+
+// The same layout, with currents that the amplifier can supply, even if that costs good seats.
+pub fn Design.turned_down(self, hall: Hall) -> Design {
+  load = hall.wire.load(@layout.circuit.segments())
+  full_gains = @tunings.map(tuning => tuning.coverage.gain + tuning.reduction)
+  design_with(hall, @layout, turn_down(hall, load, seat_levels(hall, @layout.circuit), full_gains))
 }
 
 pub fn Design.suits(self, amplifier: Amplifier) -> Bool {

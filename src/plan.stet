@@ -12,6 +12,7 @@ pub data Summary { shape: Shape, compared: Size, rejected: Size, best: Design? }
 pub data Plan {
   chosen: Design?,
   out_of_reach: Design?,  // the most even design, if it's rejected and beats the chosen one
+  turned_down: Design?,   // the best rejected one, turned down, if it then has more good seats
   summaries: List<Summary>,
   is_complete: Bool,  // whether every layout that the routes allow was compared
 }
@@ -63,6 +64,19 @@ fn out_of_reach(designs: [Design], chosen: Design?) -> Design? {
   most_even = try designs.min_by(design => design.rank())
   if chosen is some(design) and design.unevenness() <= most_even.unevenness() { return none }
   most_even
+}
+
+fn best_turned_down(hall: Hall, designs: [Design], chosen: Design?) -> Design? {
+  // Turning a design down never adds to its good seats, so only those that already have more than
+  // the chosen one are tried. They're all rejected, or one of them would have been chosen.
+  to_beat = chosen?.total.good else 0
+  contenders = parallel.map(designs, design => {
+    if design.total.good <= to_beat { return none }
+    lowered = design.turned_down(hall)
+    if lowered.total.good > to_beat { lowered } else { none }
+  })
+
+  choose(contenders.filter_map(design => design), hall.amplifier)
 }
 
 spec fn compared_layouts(hall: Hall, max_steps: Size) -> [Layout] {
@@ -177,6 +191,7 @@ pub fn lay_out(hall: Hall, max_steps: Size) -> Plan {
   Plan {
     chosen,
     out_of_reach: out_of_reach(designs, chosen),
+    turned_down: best_turned_down(hall, designs, chosen),
     summaries: Shape.all.map(shape => summarize(hall, shape, found.layouts, designs)),
     is_complete: found.is_complete,
   }

@@ -2,7 +2,7 @@
 import unicode
 import ./amplifier { Clicks }
 import ./coverage { Coverage, Spread, largest_useful_level, verdict }
-import ./design { Design, Reading, assess }
+import ./design { Design, Reading, assess, seat_levels }
 import ./figures { need_text, volts_text }
 import ./floor_map
 import ./geometry { Point, meters }
@@ -33,6 +33,8 @@ fn level_text(level: Int) -> Text {
   if level < -largest_useful_level { return "no signal" }
   if level > 0 { "+{decibels(level)}" } else { decibels(level) }
 }
+
+fn verdict_text(level: Int) -> Text { verdict(level).name.replace("_", " ") }
 
 fn columns(rows: [List<Text>]) -> Text {
   unicode.format_table(rows, []).lines().map(line => "  {line}\n").join("")
@@ -134,7 +136,7 @@ fn seat_list(title: Str, readings: [Reading]) -> Text {
     reading.seat.name,
     place(reading.seat.ear.over),
     level_text(reading.level),
-    verdict(reading.level).name.replace("_", " "),
+    verdict_text(reading.level),
   ]))
 }
 
@@ -171,6 +173,30 @@ fn comparison(hall: Hall, plan: Plan) -> Text {
   ]
   for summary in plan.summaries { rows.push(summary_row(hall, summary)) }
   "The best of each shape that the amplifier can drive:\n" + columns(rows)
+}
+
+// A row for each seat that isn't good at the design's currents, before they're rounded.
+fn seats_given_up(hall: Hall, design: Design) -> List<List<Text>> {
+  levels = seat_levels(hall, design.layout.circuit)
+  var rows = List<List<Text>>()
+  for at, seating in hall.seatings {
+    for index, seat in seating.seats {
+      level = levels[at][index] + design.tunings[at].coverage.gain
+      if verdict(level) == :good { continue }
+
+      var row: List<Text> = [seat.name, place(seat.ear.over), verdict_text(level)]
+      if seating.name is some(name) { row.insert(0, name) }
+      rows.push(row)
+    }
+  }
+
+  rows
+}
+
+fn compromise(hall: Hall, design: Design) -> Text {
+  "Turned down, this amplifier could drive a {design.layout.shape.title} with "
+    + "{design.total.good.with_noun("good seat", "good seats")}, giving up:\n"
+    + columns(seats_given_up(hall, design))
 }
 
 fn near_miss(design: Design) -> Text {
@@ -258,6 +284,7 @@ pub fn write(hall: Hall, plan: Plan, lists_all_seats: Bool) -> Text {
   }
 
   if has_layouts { sections.push(comparison(hall, plan)) }
+  if plan.turned_down is some(design) { sections.push(compromise(hall, design)) }
   if plan.out_of_reach is some(design) { sections.push(near_miss(design)) }
   if not plan.is_complete {
     sections.push(

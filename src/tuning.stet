@@ -1,7 +1,7 @@
 // The one number of turns that a circuit is laid with, and each seating's current.
 import ./amplifier { Drive, Needs, drive_with, is_within }
 import ./coverage {
-  Coverage, Level, ampere_turns, cover, cover_at, good_seats, has_best_gain, is_count_of,
+  Coverage, Level, ampere_turns, cover, cover_at, gain_of, good_seats, has_best_gain, is_count_of,
   is_spread_of, keeps_good_seats, margin, silence,
 }
 import ./hall { Hall }
@@ -303,6 +303,34 @@ pub fn tune(hall: Hall, load: Load, levels: [List<Level>]) -> List<Tuning>? {
   }
 
   tunings
+}
+
+// Returns the highest gain, up to `full`, that fits both ratings with these turns.
+fn highest_gain(hall: Hall, load: Load, full: Int, turns: Turns) -> Int {
+  // It may be thousands of steps down, so this starts just above where the ratings put it.
+  var gain = min(full, gain_of(hall.amplifier.reach(hall.wire, load, turns)) + 1)
+  while not hall.amplifier.can_supply(drive_with(hall.wire, load, ampere_turns(gain), turns)) {
+    gain -= 1
+  }
+
+  gain
+}
+
+// Chooses the turns and the steps as `tune` does, but goes as far down as the ratings need,
+// whatever good seats that costs. `full_gains` has the gain of each seating's full current.
+pub fn turn_down(hall: Hall, load: Load, levels: [List<Level>], full_gains: [Int]) -> List<Tuning> {
+  require full_gains.size == levels.size
+
+  // The largest current has the largest reduction, so it decides the turns.
+  (amplifier, wire) = (hall.amplifier, hall.wire)
+  largest = full_gains.max() else panic("a hall has a seating")
+  reduced = highest_gain(hall, load, largest, amplifier.strongest_turns(wire, load))
+  turns = amplifier.best_drive(wire, load, ampere_turns(reduced)).turns
+
+  List.filled_by(levels.size, at => {
+    full = full_gains[at]
+    tuning_at(hall, load, levels[at], full, full - highest_gain(hall, load, full, turns), turns)
+  })
 }
 
 // Whether these needs are within reach just where the span's gains are.

@@ -8,13 +8,18 @@ const wire = Wire { cross_section: 1.5, max_turns: 4, lead: 50_000 }
 const load = Load { resistance: 0.5, inductance: 50e-6 }
 
 // Tries every step with every number of turns. Returns the turns and each current's steps.
-fn slow_choice(amplifier: Amplifier, levels: [List<Level>]) -> (Int, List<Int>)? {
+fn slow_choice(
+  amplifier: Amplifier,
+  levels: [List<Level>],
+  may_lose_seats: Bool = false,
+) -> (Int, List<Int>)? {
   var choices = List<(Int, List<Int>)>()
   for turns in 1..=wire.max_turns {
     steps = levels.filter_map(seating => {
       full = cover(seating)?.gain else panic("these seats have a field")
-      for down in 0..=60 {
-        if seating.any(level => level + full >= -30 and level + full - down < -30) { break }
+      for down in 0..=2000 {
+        loses_seat = seating.any(level => level + full >= -30 and level + full - down < -30)
+        if loses_seat and not may_lose_seats { break }
         drive = drive_with(wire, load, ampere_turns(full - down), turns)
         if amplifier.can_supply(drive) { return down }
       }
@@ -48,6 +53,29 @@ test "the turns and the reductions are those that trying them all would give" (s
       expect steps.sum() == 0 and tunings.any(tuning => not amplifier.can_supply(tuning.drive))
     }
   }
+}
+
+fn expect_turned_down_like_model(amplifier: Amplifier, levels: [List<Level>]) {
+  full_gains = levels.filter_map(seating => cover(seating)?.gain)
+  tunings = turn_down(Hall { ..hall_with([]), amplifier, wire }, load, levels, full_gains)
+  (turns, steps) = slow_choice(amplifier, levels, may_lose_seats: true) else panic("none fits")
+  expect tunings.map(tuning => Int(tuning.reduction)) == steps
+  expect tunings.all(tuning => tuning.drive.turns == turns and amplifier.can_supply(tuning.drive))
+}
+
+test "so are those of a layout that's turned down, with any ratings" (seed: u64) {
+  var rng = random.new(seed)
+  for _ in 0..20 {
+    (amps, volts) = (10.0.pow(4.0 * rng.float() - 3.0), 10.0.pow(5.0 * rng.float() - 3.0))
+    expect_turned_down_like_model(Amplifier { amps, volts }, random_levels(edit rng))
+  }
+}
+
+test "a layout that's turned down may use all of both ratings, and no more" {
+  drive = drive_with(wire, load, ampere_turns(10 * each(-30..30)), each(1, 2, 4))
+  (of_amps, of_volts) = (each(1.0, 1.0 - 1e-15), each(1.0, 1.0 - 1e-15))
+  amplifier = Amplifier { amps: drive.amps * of_amps, volts: drive.volts * of_volts }
+  expect_turned_down_like_model(amplifier, [[-400], [0]])
 }
 
 test "each seating needs a field at some seat" {
