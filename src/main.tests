@@ -212,6 +212,25 @@ test "permitting a fine grid as well doesn't lose the loop around the hall" with
   })
 }
 
+// A hall with a route every meter each way, and 54 seats that a rectangle of 12 by 8 m would serve.
+fn gridded_hall(width: Int, length: Int) -> Text {
+  routes = List.filled_by(width + 1, x => "[[{x}, 0], [{x}, {length}]]")
+    + List.filled_by(length + 1, y => "[[0, {y}], [{width}, {y}]]")
+  """
+    \{"room": \{"width": {width}, "length": {length}}, "amplifier": \{"amps": 4, "volts": 3.7},
+    "routes": [{routes.join(", ")}],
+    "seats": [\{"name": "Seat", "at": [11, 7.5], "columns": 9, "rows": 6, "spacing": [1, 1]}]}
+    """
+}
+
+test "a fine grid in a large hall doesn't lose the rectangle around the seats" with scenarios {
+  set_time_limit(120s)
+  with_tool(() => {
+    outcome = run_command("", input: gridded_hall(30, 20))
+    expect outcome.exit_code == 0 and outcome.stdout.contains("0 weak, 54 good, 0 too strong")
+  })
+}
+
 test "one loop serves both a lunch and a dance" with scenarios {
   with_tool(() => {
     expect run_command("", input: seatings.utf8_lossy())

@@ -29,6 +29,18 @@ square_hall 100 1 50 2 | "$PROGRAM" > out
 expect_seats 2500
 grep -q 'With so many routes' out
 
+# With a route every meter, a hall of 30 by 20 m has 97,650 rectangles. They get 10 seconds.
+routes=$({
+  seq 0 30 | sed 's/.*/[[&, 0], [&, 20]]/'
+  seq 0 20 | sed 's/.*/[[0, &], [30, &]]/'
+} | paste -sd ,)
+echo '{
+  "room": {"width": 30, "length": 20}, "amplifier": {"amps": 4, "volts": 3.7},
+  "routes": ['"$routes"'],
+  "seats": [{"name": "Seat", "at": [11, 7.5], "columns": 9, "rows": 6, "spacing": [1, 1]}]
+}' | timeout 10 "$PROGRAM" > out
+grep -q '^  Seats    0 weak, 54 good, 0 too strong$' out
+
 # The largest block of seats.
 square_hall 100 50 1000 0.1 | "$PROGRAM" > out
 expect_seats 1000000
