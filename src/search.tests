@@ -1,4 +1,5 @@
-import ./geometry { Segment }
+import random
+import ./geometry { Area, Segment }
 import ./shapes { area, grid, point, rectangle, segment }
 
 const plenty = 10_000_000
@@ -219,4 +220,61 @@ test "rings that only a bent route joins are each outermost" {
     middle + [point(1000, 500), point(500, 1000), point(3000, 1500), point(1500, 3000)],
     0,
   )
+}
+
+// Stretches of route along seven lines each way, which may touch, overlap or stop short.
+fn random_routes(edit rng: random.Rng) -> List<Segment> {
+  List.filled_by(rng.below(40), _ => {
+    (line, from) = (1000 * rng.below(7), 1000 * min(rng.below(6), rng.below(6)))
+    to = min(from + 1000 * (1 + rng.below(9)), 6000) - (if rng.below(8) == 0 { 1 } else { 0 })
+    if rng.below(2) == 0 { segment(line, from, line, to) } else { segment(to, line, from, line) }
+  })
+}
+
+fn random_areas(edit rng: random.Rng) -> List<Area> {
+  List.filled_by(rng.below(4), _ => {
+    (x, y) = (500 * rng.below(13), 500 * rng.below(13))
+    area(x, y, x + 500 * rng.below(2), y + 500 * rng.below(2))
+  })
+}
+
+// Tries every rectangle on those lines.
+fn permitted_rectangles(routes: [Segment], forbidden: [Area]) -> List<List<Point>> {
+  var permitted = List<List<Point>>()
+  for west in 0..6000 by 1000 {
+    for east in west + 1000..=6000 by 1000 {
+      for south in 0..6000 by 1000 {
+        for north in south + 1000..=6000 by 1000 {
+          ring = Circuit {
+            corners: [
+              point(west, south),
+              point(east, south),
+              point(east, north),
+              point(west, north),
+            ],
+          }
+
+          if ring.segments().all(side => side.follows(routes) and side.avoids(forbidden)) {
+            permitted.push(ring.corners)
+          }
+        }
+      }
+    }
+  }
+
+  permitted
+}
+
+test "a search of any length has each rectangle that's permitted once, and no other" (
+  seed: u64,
+  max_steps: u8,
+) {
+  var rng = random.new(seed)
+  (routes, forbidden) = (random_routes(edit rng), random_areas(edit rng))
+  layouts = find_layouts(Network(routes, forbidden), 20 * Int(max_steps)).layouts
+  found = layouts.filter(layout => layout.circuit.corners.size == 4)
+  expected = permitted_rectangles(routes, forbidden)
+  expect found.size == expected.size
+  expect Set.of(found.map(layout => layout.circuit.corners)) == Set.of(expected)
+  expect found.all(layout => layout.shape == :perimeter)
 }
