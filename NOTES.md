@@ -41,6 +41,9 @@
 - A figure-eight is a ring with one crossing inside it. The wire runs along the crossing twice, in
   the same direction. Or it's two rings that meet at one corner, where the wire crosses itself.
   Rings that don't touch aren't joined.
+- The limit of 100,000 rectangles counts those that the search had already found. They're compared
+  at any `--effort`, and count as perimeters. The report's last lines don't name them apart from
+  the layouts "with the fewest bends".
 - The lead is a given length. It isn't routed, drawn or checked against the forbidden areas.
 - The lead adds wire, resistance and inductance. Turns are taken to lie in the same place, which
   overstates the voltage for several of them.

@@ -77,10 +77,15 @@ The listed levels are for the current as it's printed. It has more than two plac
 would change a seat's verdict.
 
 Up to about five routes each way, it compares every layout, in a few seconds. With more, it compares
-the outermost ring, alone and with each straight crossing, and the layouts with the fewest bends at
-junctions, and says so. A few well-chosen routes can then do better than a fine grid. `--effort N`
-looks further. At its most, 20, that can take a minute and 4 GB of memory. A route with thousands of
-corners can take minutes at any effort, so follow a curved wall in steps of 10 cm or more.
+the outermost ring, alone and with each straight crossing, the layouts with the fewest bends at
+junctions, and every plain rectangle, and says that it was cut short. If there are over 100,000
+rectangles, it takes those whose sides lie on **25 of the routes' lines each way**: the first, the
+last, and the others evenly picked by their order. A way with fewer lines keeps them all.
+
+A few well-chosen routes can still do better than a fine grid. `--effort N` looks further. At its
+most, 20, that can take a minute and 4 GB of memory. The rectangles of a fine grid take about two
+seconds for each thousand seats. A route with thousands of corners can take minutes at any effort,
+so follow a curved wall in steps of 10 cm or more.
 
 The field is that of a wire in free space. Steel in a floor weakens it, so check the laid loop with
 a field meter.
@@ -206,6 +211,8 @@ program would stop without printing a layout.
 - The resistance, inductance and voltage, against handbook formulas and a sum of small steps.
 - That the search finds every layout once, against brute-force models, for up to four routes each
   way. One of them checks that a search that's cut short still has the outermost rings.
+- That such a search has each permitted rectangle once, against trying them all for up to seven
+  routes each way, and which ones it has beyond 100,000.
 - That a full current puts 400 mA/m midway between the good seats, and is the smaller of two that
   serve as many. Reductions and rejections start from that current.
 - How many layouts are counted as rejected, and the exit codes.

@@ -3,10 +3,11 @@
 // A handful of routes allow thousands, and a fine grid more than could ever be listed. So the
 // search goes in rounds, each of which lets a layout bend at one more junction. It ends when that
 // limit no longer holds anything back, or when a round takes too many steps. In that case it adds
-// the layouts on the outermost rings.
+// the layouts on the outermost rings, and the plain rectangles.
 import ./circuit { Circuit }
 import ./geometry { Point }
 import ./network { Heading, Network, NodeId, heading_from }
+import ./rectangles { find_rectangles }
 
 pub table Shape | title: Str {
   perimeter     | "perimeter"
@@ -212,6 +213,17 @@ fn outermost_layouts(network: Network, kind: Kind) -> List<Layout> {
   take round.layouts
 }
 
+// Even a rectangle has four bends, which on a fine grid is more than the rounds get to.
+fn rectangles_besides(layouts: [Layout], network: Network) -> List<Layout> {
+  paths = Set.of(layouts.filter_map(layout => {
+    if layout.circuit.corners.size == 4 { layout.circuit.corners } else { none }
+  }))
+
+  find_rectangles(network)
+    .filter(circuit => not paths.has(circuit.corners))
+    .map(circuit => Layout { shape: :perimeter, circuit: Frozen.of(circuit) })
+}
+
 // Each kind has its own steps, or the most numerous would crowd out the others.
 pub fn find_layouts(network: Network, max_steps: Size) -> Found {
   var all = Found { layouts: [], is_complete: true }
@@ -228,5 +240,6 @@ pub fn find_layouts(network: Network, max_steps: Size) -> Found {
     all.layouts.append(take found.layouts)
   }
 
+  if not all.is_complete { all.layouts.append(rectangles_besides(all.layouts, network)) }
   all
 }
