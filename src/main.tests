@@ -196,6 +196,10 @@ test "forbidden areas that cut every circuit leave no layout" with scenarios {
   })
 }
 
+test "a doorsill that's too shallow for the map is drawn over the wire" with scenarios {
+  check_case("doorsill")
+}
+
 test "permitting a fine grid as well doesn't lose the loop around the hall" with scenarios {
   with_tool(() => {
     var routes: Text = `"routes": [`
