@@ -15,6 +15,7 @@ from model import (assess, field, impedances, in_meters, in_millimeters, is_perm
 SHAPES = ("perimeter", "figure-eight")
 NO_CIRCUIT = "No layout: the routes make no closed circuit that avoids the forbidden areas."
 NO_DRIVE = "No layout: the amplifier can't drive any of those that were compared."
+TOO_CLOSE = "  The wire passes closer to # than the map can show. Follow the listed points."
 
 # Each kind of hall has to reach each outcome this often, or the checks would show little.
 FEWEST_HALLS = {
@@ -129,10 +130,28 @@ def seat_rows(report):
     return re.findall(r"^  (s\d+) +\((\S+), (\S+)\) +(no signal|\S+ dB) +(.*)$", report, re.M)
 
 
-def check_map(hall, verdicts, report):
+def check_forbidden(hall, runs, rows, notes):
+    """Only a seat hides a forbidden area, and there's a note if the wire shares a cell with one."""
+    size = math.ceil(max(in_millimeters(*hall["room"].values())) / 72)
+
+    def cells_between(*corners):
+        xs, ys = zip(*(((2 * x + size) // (2 * size), (y + size) // (2 * size)) for x, y in corners))
+        return {(x, y) for x in range(min(xs), max(xs) + 1) for y in range(min(ys), max(ys) + 1)}
+
+    forbidden = {cell for area in hall["forbidden"]
+                 for cell in cells_between(*(in_millimeters(*area[end]) for end in ("from", "to")))}
+    seats = {cell for seat in hall["seats"] for cell in cells_between(in_millimeters(*seat["at"]))}
+    marked = {(x, y) for y, row in enumerate(rows) for x, mark in enumerate(row) if mark == "#"}
+    assert marked == forbidden - seats
+    assert notes == [TOO_CLOSE] * any(forbidden & cells_between(*run) for run in runs)
+
+
+def check_map(hall, runs, verdicts, report):
     """There's a W within a cell of each weak seat, and nowhere else."""
     [drawing] = [part for part in report.split("\n\n") if part.startswith("Map of")]
-    rows = [line[2:] for line in reversed(drawing.splitlines()[1:-1])]
+    picture, key = drawing.split("  W weak   o good")
+    rows = [line[2:] for line in reversed(picture.splitlines()[1:])]
+    check_forbidden(hall, runs, rows, key.splitlines()[1:])
     marks = [(x, y) for y, row in enumerate(rows) for x, mark in enumerate(row) if mark == "W"]
     cell = math.ceil(max(in_millimeters(*hall["room"].values())) / 72) / 1000
     weak = [(seat["at"][0] / cell, seat["at"][1] / (2 * cell))
@@ -163,7 +182,7 @@ def check_seats(hall, runs, amps, turns, report):
 
     verdicts = [verdict for *_, verdict in rows]
     assert f"Seats    {counts_text(verdicts)}\n" in report
-    check_map(hall, verdicts, report)
+    check_map(hall, runs, verdicts, report)
 
 
 def check_layout(hall, report, most_even):
