@@ -27,6 +27,7 @@
     report is the same with `clicks` as without.
 13. Every seat that's weak at the click we're given is listed as weak.
 14. What we're told our amplifier could drive, turned down, fits both ratings in every seating.
+15. Only a seat's mark can hide a forbidden area on the map.
 
 ## Other rules
 - Only listed seats are judged, so a loop may leave out a dance floor, or be much too strong there.
@@ -85,6 +86,8 @@
   current would need, rounded up.
 - Under a map, seats that aren't good are listed weakest first. A map cell with several seats shows
   weak before too strong, and too strong before good.
+- The note that the wire passes close to `#` is under every seating's map, even where a seat's mark
+  covers the cell that they share.
 - A block's seats are numbered from #1, west to east and then south to north.
 - A file is refused if it has an unknown field, anything outside the room, or a seating with no
   seats or with two at the same place and height. Shared seats count as part of each seating. A seat

@@ -87,6 +87,9 @@ most, 20, that can take a minute and 4 GB of memory. The rectangles of a fine gr
 seconds for each thousand seats. A route with thousands of corners can take minutes at any effort,
 so follow a curved wall in steps of 10 cm or more.
 
+On the map, a forbidden area's `#` is drawn over the wire, and seats go on top. If the wire shares a
+cell with a forbidden area, a line under the key says so. Go by the listed points there.
+
 The field is that of a wire in free space. Steel in a floor weakens it, so check the laid loop with
 a field meter.
 
@@ -225,11 +228,12 @@ program would stop without printing a layout.
   click.
 
 A separate checker, [test/random_halls.py](test/random_halls.py), reads the reports for 600 random
-halls, half of them measured to the millimeter and with fractional ratings. It checks the path and
-the weak seats on the map, and works out the wire length, the voltage, each seat's level and the
-current's digits for itself. It also assesses every layout, to see that the choice, or a "No
-layout", is deserved. Each hall with a layout is run again with ratings that only just do, and with
-ones that just don't, both for its own current and for the lowest that it could be reduced to.
+halls, half of them measured to the millimeter and with fractional ratings. It checks the path, and
+the weak seats and forbidden areas on the map, and works out the wire length, the voltage, each
+seat's level and the current's digits for itself. It also assesses every layout, to see that the
+choice, or a "No layout", is deserved, and turns down every rejected one. Each hall with a layout is
+run again with ratings that only just do, and with ones that just don't, both for its own current
+and for the lowest that it could be reduced to.
 [test/random_seatings.py](test/random_seatings.py) does likewise for 150 halls with seatings, with
 and without `--one-current`, and with ratings around the lowest currents.
 [test/random_knobs.py](test/random_knobs.py) compares the reports for 600 halls with and without

@@ -28,6 +28,15 @@ fn Grid.row(self, point: Point) -> Int { nearest(point.y, 2 * @cell_width) }
 
 fn Grid.cell(self, point: Point) -> Int { @row(point) * @columns + @column(point) }
 
+fn Grid.share_a_cell(self, a: Area, b: Area) -> Bool {
+  max(@column(a.low), @column(b.low)) <= min(@column(a.high), @column(b.high))
+    and max(@row(a.low), @row(b.low)) <= min(@row(a.high), @row(b.high))
+}
+
+fn Grid.hides_wire(self, forbidden: [Area], circuit: Circuit) -> Bool {
+  circuit.segments().any(segment => forbidden.any(area => @share_a_cell(segment.bounds(), area)))
+}
+
 fn Grid.fill(self, edit cells: [u8], area: Area, mark: u8) {
   for row in @row(area.low)..=@row(area.high) {
     for column in @column(area.low)..=@column(area.high) { cells[row * @columns + column] = mark }
@@ -40,12 +49,14 @@ fn Grid.draw_floor(self, hall: Hall, circuit: Circuit) -> List<u8> {
     for column in 1..@columns - 1 { cells[row * @columns + column] = ' ' }
   }
 
-  for area in hall.forbidden { @fill(edit cells, area, '#') }
   for segment in circuit.segments() {
     @fill(edit cells, segment.bounds(), if segment.runs_east_west() { '-' } else { '|' })
   }
 
   for corner in circuit.corners { cells[@cell(corner)] = '+' }
+
+  // A small detour can fall in the same cells, and mustn't seem to go through the area.
+  for area in hall.forbidden { @fill(edit cells, area, '#') }
   cells
 }
 
@@ -76,5 +87,10 @@ pub fn draw(hall: Hall, circuit: Circuit, readings: [Reading]) -> Text {
     text += "  {cells[row * grid.columns..(row + 1) * grid.columns].utf8_lossy()}\n"
   }
 
-  text + "  W weak   o good   S too strong   -|+ wire   # forbidden   . wall\n"
+  text += "  W weak   o good   S too strong   -|+ wire   # forbidden   . wall\n"
+  if grid.hides_wire(hall.forbidden, circuit) {
+    text += "  The wire passes closer to # than the map can show. Follow the listed points.\n"
+  }
+
+  text
 }
