@@ -314,7 +314,7 @@ fn with_clicks(hall: [u8], clicks: Str) -> Text {
 }
 
 // Expects what the hall gets without `clicks`, and one of `knobs` before each Voltage line.
-fn check_knobs(hall: [u8], clicks: Int, knobs: [Str], options: Str = "") {
+fn check_knobs(hall: [u8], clicks: Int, knobs: [Str], options: Str = "", exit_code: u8 = 0) {
   with_tool(() => {
     plain = run_command(options, input: hall.utf8_lossy())
     parts = plain.stdout.split_text("\n  Voltage  ").list()
@@ -323,7 +323,7 @@ fn check_knobs(hall: [u8], clicks: Int, knobs: [Str], options: Str = "") {
     var stdout: Text = parts[0]
     for at, knob in knobs { stdout += "\n  Knob     {knob}\n  Voltage  {parts[at + 1]}" }
     expect run_command(options, input: with_clicks(hall, "{clicks}"))
-      == CommandResult { ..plain, stdout }
+      == CommandResult { exit_code, stdout }
   })
 }
 
@@ -348,7 +348,7 @@ test "a Reduced line stays straight after Current" with scenarios {
 }
 
 test "a report with no layout has no Knob line" with scenarios {
-  check_knobs(case_file("too_small.json"), 20, [])
+  check_knobs(case_file("too_small.json"), 20, [], exit_code: 1)
 }
 
 // The current is 4.73 A at 6.81 V, and click 19 is 4.75 A at 6.84 V.
@@ -359,7 +359,11 @@ test "the nearest click isn't given if it needs too much voltage" with scenarios
 // All 5 A would need 20 V of the 12.
 test "no click is given if they all need too much voltage" with scenarios {
   no_click = "none: even the lowest click needs too much voltage"
-  check_knobs(seatings, 1, [no_click, no_click])
+  check_knobs(seatings, 1, [no_click, no_click], exit_code: 1)
+}
+
+test "a layout that no click can drive is printed, but isn't a success" with scenarios {
+  check_case("no_click", exit_code: 1)
 }
 
 test "a click that leaves good seats weak brings a warning, and a list of them" with scenarios {
