@@ -112,7 +112,8 @@ def run_and_check(hall, options, clicks, **ratings):
     try:
         check_weak_seats(hall, run.stdout)
         assert plain.returncode == (0 if ways else 1)
-        assert (run.returncode, run.stdout, run.stderr) == (plain.returncode, expected, "")
+        assert (run.stdout, run.stderr) == (expected, "")
+        assert run.returncode == (0 if ways and "none" not in ways else 1)
         if "--one-current" in options:
             assert len(set(re.findall(r"^  Knob .*", run.stdout, re.M))) <= 1
     except Exception:
