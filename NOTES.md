@@ -75,7 +75,8 @@
 - Seats are judged at a click's exact current, and compared with their verdicts at the printed one.
   Any change brings the Warning line and the list, even one for the better. Seats with the same
   level are listed in the file's order.
-- If even click 1 needs too much voltage, the Knob line says so, and the exit code is still 0.
+- If even click 1 needs too much voltage, the Knob line says so. The rest of the report is still
+  printed, but the exit code is 1.
 - Each rejected layout with a field in every seating is also turned down, by the same rule for turns
   and steps, except that good seats may be lost. If the most even of those has more good seats than
   the chosen layout, or has any when there's none, the report names the seats that it gives up. It's

@@ -10,8 +10,8 @@ drive, with its turns, current, voltage and wire length, and a map of the weak s
 
 [examples/lunch.txt](examples/lunch.txt) is what that prints. `--all-seats` lists every seat's
 level. With no file, it reads standard input. It exits with 0 if it prints a layout, even one with
-weak seats, 1 if there's none, 2 for a bad file or option, and 3 if its output was lost. A closed
-pipe ends it with 141.
+weak seats, 1 if there's none or no click of the knob can drive it, 2 for a bad file or option, and
+3 if its output was lost. A closed pipe ends it with 141.
 
 ## Describing a hall
 ```json
@@ -147,7 +147,7 @@ seating:
 
 It gives the click whose current is nearest to the printed one, and the lower of two that are as
 near. But it never gives a click that would need more voltage than the amplifier has. If the nearest
-would, it gives the highest that doesn't. If even click 1 would, it says:
+would, it gives the highest that doesn't. If even click 1 would, it exits with 1, and says:
 
     Knob     none: even the lowest click needs too much voltage
 

@@ -39,6 +39,13 @@ spec fn is_as_near(a: Int, b: Int, clicks: Int, rating: Integer, wanted: Integer
     <= (gap(b, clicks, rating.value(), wanted.value()), b)
 }
 
+// Whether the knob has any click that the amplifier can supply.
+pub fn has_click(clicks: Clicks, amplifier: Amplifier, drive: Drive) -> Bool {
+  any click in 1..=clicks {
+    amplifier.can_supply(drive_at(click, clicks, amplifier, drive))
+  }
+}
+
 // Returns the click that's nearest to the drive's current, which is printed as `amps`, or the lower
 // of two. A click above that current needs more voltage too, so only those that the amplifier can
 // supply count. Returns none if it can't supply any.

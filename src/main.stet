@@ -49,5 +49,5 @@ fn main() -> u8 {
     return report_error(3, "the output is incomplete: {e.text()}")
   }
 
-  if outcome.chosen is none { 1 } else { 0 }
+  if outcome.is_usable(hall.amplifier) { 0 } else { 1 }
 }

@@ -1,8 +1,10 @@
 // Compares a hall's layouts, and settles on one.
 import parallel
+import ./amplifier { Amplifier }
 import ./design { Design, assess, choose, is_as_even, is_as_good }
 import ./geometry { Point, is_along, is_on }
 import ./hall { Hall }
+import ./knob { has_click }
 import ./network { Network }
 import ./search { Layout, Shape, find_layouts }
 
@@ -15,6 +17,13 @@ pub data Plan {
   turned_down: Design?,   // the best rejected one, turned down, if it then has more good seats
   summaries: List<Summary>,
   is_complete: Bool,  // whether every layout that the routes allow was compared
+}
+
+// Whether there's a layout, and the amplifier can be set for each seating.
+pub fn Plan.is_usable(self, amplifier: Amplifier) -> Bool {
+  chosen = @chosen else return false
+  clicks = amplifier.clicks else return true
+  chosen.tunings.all(tuning => has_click(clicks, amplifier, tuning.drive))
 }
 
 fn assess_all(hall: Hall, layouts: [Layout]) -> List<Design> {
