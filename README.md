@@ -185,6 +185,8 @@ with their levels and verdicts at the click. The rest of the report is the same 
 - The chosen click is one that the knob has, and its calculated current and voltage are within the
   ratings. Of the clicks that fit them, it's the nearest to the printed current, or the lower of
   two. A click is chosen if any fits. With `--one-current`, all the seatings get the same one.
+- Every seat that's weak at that click is passed, as weak, to one of its seating's lists. A warning
+  is worked out just when the click changes some seat's verdict, and has just the seats that change.
 - The report describes the chosen layout, and leaves out no seating. Every weak seat is passed to
   its seating's list of seats. When seats are marked on the map, no other seat's mark hides a `W`.
 - The steps that read the file keep every seating and its name, every forbidden area in full, and
@@ -192,10 +194,9 @@ with their levels and verdicts at the click. The rest of the report is the same 
   shared ones included, with no two at the same place and height.
 
 What the proofs leave out:
-- **How the seats fare at a click.** All that's said of seats is for the Current line. At the click
-  on the Knob line, good seats can be weak or too strong, and with few clicks all of them can.
-- The formulas for the field, the level, the current, the impedance and a turn's length, which are
-  taken as they're written.
+- That a click serves the seats as well as the Current line does. A coarse knob may serve none.
+- The formulas for the field, the level, the current, a click's current, the impedance and a turn's
+  length, which are taken as they're written.
 - The search for layouts, the rest of reading the file, and how the report's text is put together.
   These are only tested, as listed below.
 - That a run never stops with a panic.
@@ -224,8 +225,8 @@ program would stop without printing a layout.
 - That `clicks` changes nothing but the Knob lines, the warnings and their lists, and that the
   digits of the current and of `amps` are read exactly when clicks are compared.
 - The rest of reading the file, such as the ratings, `clicks` and where each seat is.
-- Printing the report and the map, including that each seating's block has its own figures and
-  click.
+- Printing the report and the map, including that each seating's block has its own figures, click
+  and Warning line, the counts on that line, and the order of each list.
 
 A separate checker, [test/random_halls.py](test/random_halls.py), reads the reports for 600 random
 halls, half of them measured to the millimeter and with fractional ratings. It checks the path, and

@@ -8,7 +8,7 @@ import ./floor_map
 import ./geometry { Point, meters }
 import ./hall { Hall }
 import ./impedance { test_hertz }
-import ./knob { nearest_click }
+import ./knob { amps_at, nearest_click }
 import ./plan { Plan, Summary }
 import ./search { Layout }
 import ./tuning { Tuning }
@@ -219,10 +219,24 @@ fn seating_sections(
   proved require amps == design.printed_amps(hall)[at]
 
   // A weak seat always brings a list, which is made from readings that include every weak one.
-  claim if design.is_consistent(hall) and design.tunings[at].coverage.weak > 0 { seat_list called }
-  claim before seat_list(_, listed) {
-    every reading in design.readings(hall, at, amps) {
-      if reading.level < -30 { listed.has(reading) }
+  claim if design.is_consistent(hall) and design.tunings[at].coverage.weak > 0 {
+    any seat_list(_, listed) returned _ {
+      every reading in design.readings(hall, at, amps) {
+        if reading.level < -30 { listed.has(reading) }
+      }
+    }
+  }
+
+  // Every seat that's weak at the click is listed as weak, in one list or the other.
+  claim if design.is_consistent(hall)
+      and hall.amplifier.clicks is some(clicks)
+      and nearest_click(clicks, hall.amplifier, design.tunings[at].drive, amps) is some(click) {
+    every reading in design.readings_at(hall, at, amps_at(click, clicks, hall.amplifier)) {
+      if reading.level < -30 {
+        any seat_list(_, listed) returned _ {
+          any row in listed { row.seat == reading.seat and row.level < -30 }
+        }
+      }
     }
   }
 

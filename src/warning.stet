@@ -16,6 +16,16 @@ pub data Warning {
 fn changes(printed: [Reading], at_click: [Reading]) -> List<Reading> {
   require printed.size == at_click.size
 
+  claim every index, reading in at_click {
+    are_judged_alike(reading.level, printed[index].level) or result.has(reading)
+  }
+
+  claim every listed in result {
+    any index, reading in at_click {
+      reading == listed and not are_judged_alike(reading.level, printed[index].level)
+    }
+  }
+
   var changed = List<Reading>()
   for index, reading in at_click {
     if verdict(reading.level) != verdict(printed[index].level) { changed.push(reading) }
@@ -29,6 +39,25 @@ fn changes(printed: [Reading], at_click: [Reading]) -> List<Reading> {
 pub fn warning_for(hall: Hall, design: Design, at: Size, amps: Str) -> Warning? {
   require design.suits(hall.amplifier), at < design.tunings.size == hall.seatings.size
   proved require amps == design.printed_amps(hall)[at]
+
+  // A warning is for the click that we're given, and only comes if some seat changes there.
+  claim if result is some(warning) {
+    hall.amplifier.clicks is some(clicks)
+      and nearest_click(clicks, hall.amplifier, design.tunings[at].drive, amps) == warning.click
+      and warning.readings
+        == design.readings_at(hall, at, amps_at(warning.click, clicks, hall.amplifier))
+      and warning.changed == changes(design.readings(hall, at, amps), warning.readings)
+      and not warning.changed.is_empty()
+  }
+
+  // No change is kept from us.
+  claim if hall.amplifier.clicks is some(clicks)
+      and nearest_click(clicks, hall.amplifier, design.tunings[at].drive, amps) is some(click) {
+    every index, reading in design.readings_at(hall, at, amps_at(click, clicks, hall.amplifier)) {
+      are_judged_alike(reading.level, design.readings(hall, at, amps)[index].level)
+        or (result is some(warning) and warning.changed.has(reading))
+    }
+  }
 
   clicks = try hall.amplifier.clicks
   click = try nearest_click(clicks, hall.amplifier, design.tunings[at].drive, amps)
