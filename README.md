@@ -182,6 +182,10 @@ with their levels and verdicts at the click. The rest of the report is the same 
   layout's counts are the sums of its seatings', and its spread is the widest of theirs.
 - Advice on a larger amplifier is for the most even layout that was compared, at its full currents.
   There's advice just when the amplifier can't drive that layout, or any other that's as even.
+- What we're told our amplifier could drive, turned down, is a rejected layout with more good seats
+  than the chosen one. Its calculated current and voltage are within the ratings in every seating,
+  and its counts are for those currents. If any rejected layout has more good seats once it's turned
+  down, we're told of one that's at least as even.
 - The chosen click is one that the knob has, and its calculated current and voltage are within the
   ratings. Of the clicks that fit them, it's the nearest to the printed current, or the lower of
   two. A click is chosen if any fits. With `--one-current`, all the seatings get the same one.
@@ -219,6 +223,8 @@ program would stop without printing a layout.
   routes each way, and which ones it has beyond 100,000.
 - That a full current puts 400 mA/m midway between the good seats, and is the smaller of two that
   serve as many. Reductions and rejections start from that current.
+- That a layout is turned down by the fewest steps, with the right turns, and the list of the seats
+  that it gives up.
 - How many layouts are counted as rejected, and the exit codes.
 - That advice on a larger amplifier is for the largest of the currents, and that `--one-current`
   is passed on from the command line.

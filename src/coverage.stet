@@ -184,3 +184,11 @@ proof fn window_is_largest(rising: [Level], first: Int, from: Int) {
     seats_between(rising[..first], from, from + 60) == 0
   }
 }
+
+// A seat with no field isn't good at any gain that an amplifier can supply.
+pub proof fn best_is_unbeaten(good: Int, levels: [Level], gain: Int) {
+  require has_best_gain(good, levels), gain <= 1201
+  claim good_seats(levels, gain) <= good
+
+  prove good_seats(levels, gain) == seats_between(levels, -30 - gain, -30 - gain + 60)
+}

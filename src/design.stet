@@ -118,9 +118,13 @@ pub fn assess(hall: Hall, layout: Layout) -> Design? {
 
 // The same layout, with currents that the amplifier can supply, even if that costs good seats.
 pub fn Design.turned_down(self, hall: Hall) -> Design {
+  claim result.layout == @layout and result.is_consistent(hall) and result.is_within(hall.amplifier)
+  claim if assess(hall, @layout) is some(assessed) and identical(assessed, self) {
+    result.total.good <= @total.good
+  }
+
   load = hall.wire.load(@layout.circuit.segments())
-  full_gains = @tunings.map(tuning => tuning.coverage.gain + tuning.reduction)
-  design_with(hall, @layout, turn_down(hall, load, seat_levels(hall, @layout.circuit), full_gains))
+  design_with(hall, @layout, turn_down(hall, load, seat_levels(hall, @layout.circuit), @tunings))
 }
 
 pub fn Design.suits(self, amplifier: Amplifier) -> Bool {

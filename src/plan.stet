@@ -75,16 +75,46 @@ fn out_of_reach(designs: [Design], chosen: Design?) -> Design? {
   most_even
 }
 
-fn best_turned_down(hall: Hall, designs: [Design], chosen: Design?) -> Design? {
-  // Turning a design down never adds to its good seats, so only those that already have more than
-  // the chosen one are tried. They're all rejected, or one of them would have been chosen.
-  to_beat = chosen?.total.good else 0
-  contenders = parallel.map(designs, design => {
-    if design.total.good <= to_beat { return none }
-    lowered = design.turned_down(hall)
-    if lowered.total.good > to_beat { lowered } else { none }
-  })
+// Returns the design turned down, if it then has more good seats than the chosen one.
+fn contender(hall: Hall, design: Design, chosen_good: Size) -> Design? {
+  claim if result is some(lowered) {
+    identical(lowered, design.turned_down(hall))
+      and lowered.total.good > chosen_good
+      and design.total.good > chosen_good
+  }
 
+  claim if assess(hall, design.layout) returns some(assessed)
+      and identical(assessed, design)
+      and design.turned_down(hall) returns lowered
+      and lowered.total.good > chosen_good {
+    result is not none
+  }
+
+  // Turning down never adds good seats, so most designs needn't be tried.
+  if design.total.good <= chosen_good { return none }
+  lowered = design.turned_down(hall)
+  if lowered.total.good > chosen_good { lowered } else { none }
+}
+
+// A design with more good seats than the chosen one was rejected, so only those can contend.
+fn best_turned_down(hall: Hall, designs: [Design], chosen_good: Size) -> Design? {
+  claim if result is some(best) { best.is_within(hall.amplifier) and best.is_consistent(hall) }
+  claim if result is some(best) {
+    best.total.good > chosen_good and any design in designs {
+      design.total.good > chosen_good and best.layout == design.layout
+    }
+  }
+
+  claim every design in designs {
+    if assess(hall, design.layout) returns some(assessed)
+        and identical(assessed, design)
+        and design.turned_down(hall) returns lowered
+        and lowered.total.good > chosen_good {
+      result is some(best) and is_as_good(best, lowered)
+    }
+  }
+
+  contenders = parallel.map(designs, design => contender(hall, design, chosen_good))
   choose(contenders.filter_map(design => design), hall.amplifier)
 }
 
@@ -177,6 +207,31 @@ pub fn lay_out(hall: Hall, max_steps: Size) -> Plan {
     every tuning in missed.tunings { tuning.reduction == 0 }
   }
 
+  // What we're told that our amplifier could drive, turned down, fits both ratings in every
+  // seating.
+  claim if result.turned_down is some(offer) {
+    offer.is_consistent(hall) and every tuning in offer.tunings {
+      tuning.drive.amps <= hall.amplifier.amps and tuning.drive.volts <= hall.amplifier.volts
+    }
+  }
+
+  // It's a layout that was compared and rejected, and it serves more seats than we'd get otherwise.
+  claim if result.turned_down is some(offer) {
+    compared_layouts(hall, max_steps).has(offer.layout)
+      and assess(hall, offer.layout) is some(at_full)
+      and not at_full.is_within(hall.amplifier)
+      and offer.total.good > (result.chosen?.total.good else 0)
+  }
+
+  // If turning a layout down would serve more seats, we hear of one that's at least as good.
+  claim every layout in compared_layouts(hall, max_steps) {
+    if assess(hall, layout) is some(design)
+        and design.turned_down(hall) returns lowered
+        and lowered.total.good > (result.chosen?.total.good else 0) {
+      result.turned_down is some(offer) and is_as_good(offer, lowered)
+    }
+  }
+
   // These two rest on the check below, and not on a proof of the search.
   claim if result.chosen is some(chosen) {
     every segment in chosen.layout.circuit.segments() { is_along(segment, hall.routes) }
@@ -200,7 +255,7 @@ pub fn lay_out(hall: Hall, max_steps: Size) -> Plan {
   Plan {
     chosen,
     out_of_reach: out_of_reach(designs, chosen),
-    turned_down: best_turned_down(hall, designs, chosen),
+    turned_down: best_turned_down(hall, designs, chosen?.total.good else 0),
     summaries: Shape.all.map(shape => summarize(hall, shape, found.layouts, designs)),
     is_complete: found.is_complete,
   }

@@ -288,6 +288,13 @@ pub fn write(hall: Hall, plan: Plan, lists_all_seats: Bool) -> Text {
 
   claim if plan.chosen is not none { design_sections called }
 
+  // Likewise for what our amplifier could drive, turned down.
+  claim before compromise(_, described) {
+    plan.turned_down is some(offer) and identical(described, offer)
+  }
+
+  claim if plan.turned_down is not none { compromise called }
+
   has_layouts = plan.summaries.any(summary => summary.compared > 0)
   var sections: List<Text> = if plan.chosen is some(design) {
     design_sections(hall, design, lists_all_seats)

@@ -1,8 +1,8 @@
 // The one number of turns that a circuit is laid with, and each seating's current.
 import ./amplifier { Drive, Needs, drive_with, is_within }
 import ./coverage {
-  Coverage, Level, ampere_turns, cover, cover_at, gain_of, good_seats, has_best_gain, is_count_of,
-  is_spread_of, keeps_good_seats, margin, silence,
+  Coverage, Level, ampere_turns, best_is_unbeaten, cover, cover_at, gain_of, good_seats,
+  has_best_gain, is_count_of, is_spread_of, keeps_good_seats, margin, silence,
 }
 import ./hall { Hall }
 import ./impedance { Load, Turns }
@@ -307,6 +307,8 @@ pub fn tune(hall: Hall, load: Load, levels: [List<Level>]) -> List<Tuning>? {
 
 // Returns the highest gain, up to `full`, that fits both ratings with these turns.
 fn highest_gain(hall: Hall, load: Load, full: Int, turns: Turns) -> Int {
+  claim result <= full and result <= 1201 and fits(hall, load, result, turns)
+
   // It may be thousands of steps down, so this starts just above where the ratings put it.
   var gain = min(full, gain_of(hall.amplifier.reach(hall.wire, load, turns)) + 1)
   while not hall.amplifier.can_supply(drive_with(hall.wire, load, ampere_turns(gain), turns)) {
@@ -316,21 +318,49 @@ fn highest_gain(hall: Hall, load: Load, full: Int, turns: Turns) -> Int {
   gain
 }
 
-// Chooses the turns and the steps as `tune` does, but goes as far down as the ratings need,
-// whatever good seats that costs. `full_gains` has the gain of each seating's full current.
-pub fn turn_down(hall: Hall, load: Load, levels: [List<Level>], full_gains: [Int]) -> List<Tuning> {
-  require full_gains.size == levels.size
+fn Tuning.full_gain(self) -> Int { @coverage.gain + @reduction }
+
+// Chooses the turns and the steps again, by the rule that gave `tunings`, but goes as far down as
+// the ratings need, whatever good seats that costs.
+pub fn turn_down(hall: Hall, load: Load, levels: [List<Level>], tunings: [Tuning]) -> List<Tuning> {
+  require tunings.size == levels.size
+
+  claim result.size == levels.size and every at, tuning in result {
+    is_count_of(tuning.coverage, levels[at])
+      and is_spread_of(tuning.coverage.spread, levels[at])
+      and tuning.drive.turns <= hall.wire.max_turns
+      and identical(
+        tuning.drive,
+        drive_with(hall.wire, load, ampere_turns(tuning.coverage.gain), result[0].drive.turns),
+      )
+  }
+
+  claim every tuning in result { is_within(tuning.drive, hall.amplifier) }
+
+  // It never makes more seats good than the full currents do.
+  claim if tune(hall, load, levels) is some(tuned) and identical(tuned, tunings) {
+    result.sum(tuning => tuning.coverage.good) <= tunings.sum(tuning => tuning.coverage.good)
+  }
 
   // The largest current has the largest reduction, so it decides the turns.
   (amplifier, wire) = (hall.amplifier, hall.wire)
-  largest = full_gains.max() else panic("a hall has a seating")
+  largest = tunings.map(tuning => tuning.full_gain()).max() else panic("a hall has a seating")
   reduced = highest_gain(hall, load, largest, amplifier.strongest_turns(wire, load))
   turns = amplifier.best_drive(wire, load, ampere_turns(reduced)).turns
 
-  List.filled_by(levels.size, at => {
-    full = full_gains[at]
+  lowered = List.filled_by(levels.size, at => {
+    full = tunings[at].full_gain()
     tuning_at(hall, load, levels[at], full, full - highest_gain(hall, load, full, turns), turns)
   })
+
+  prove every at, tuning in lowered {
+    tuning.coverage.gain == highest_gain(hall, load, tunings[at].full_gain(), turns)
+      and tuning.coverage.gain <= 1201
+      and tuning.coverage.good == good_seats(levels[at], tuning.coverage.gain)
+  }
+
+  proof no_more_good_seats(lowered, tunings, levels)
+  lowered
 }
 
 // Whether these needs are within reach just where the span's gains are.
@@ -365,5 +395,35 @@ proof fn good_seats_add_up(tunings: [Tuning], levels: [List<Level>], gain: Int) 
 
   if levels.size > 0 {
     good_seats_add_up(tunings[..levels.size - 1], levels[..levels.size - 1], gain)
+  }
+}
+
+// No currents that an amplifier can supply beat the best ones, whether those are the best for each
+// seating, or the best single one.
+proof fn no_more_good_seats(lowered: [Tuning], best: [Tuning], levels: [List<Level>]) {
+  require lowered.size == best.size == levels.size, levels.size > 0
+  require every at, tuning in lowered {
+    tuning.coverage.gain <= 1201
+      and tuning.coverage.good == good_seats(levels[at], tuning.coverage.gain)
+  }
+
+  claim if every at, tuning in best { has_best_gain(tuning.coverage.good, levels[at]) } {
+    lowered.sum(tuning => tuning.coverage.good) <= best.sum(tuning => tuning.coverage.good)
+  } by {
+    prove every at, tuning in lowered { tuning.coverage.good <= best[at].coverage.good } by {
+      best_is_unbeaten(best[at].coverage.good, levels[at], tuning.coverage.gain)
+    }
+  }
+
+  claim if has_best_gain(best.sum(tuning => tuning.coverage.good), as_one_list(levels))
+      and every tuning in lowered { tuning.coverage.gain == lowered[0].coverage.gain } {
+    lowered.sum(tuning => tuning.coverage.good) <= best.sum(tuning => tuning.coverage.good)
+  } by {
+    good_seats_add_up(lowered, levels, lowered[0].coverage.gain)
+    best_is_unbeaten(
+      best.sum(tuning => tuning.coverage.good),
+      as_one_list(levels),
+      lowered[0].coverage.gain,
+    )
   }
 }

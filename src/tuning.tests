@@ -56,8 +56,8 @@ test "the turns and the reductions are those that trying them all would give" (s
 }
 
 fn expect_turned_down_like_model(amplifier: Amplifier, levels: [List<Level>]) {
-  full_gains = levels.filter_map(seating => cover(seating)?.gain)
-  tunings = turn_down(Hall { ..hall_with([]), amplifier, wire }, load, levels, full_gains)
+  hall = Hall { ..hall_with([]), amplifier, wire }
+  tunings = turn_down(hall, load, levels, tune(hall, load, levels) else panic("no field"))
   (turns, steps) = slow_choice(amplifier, levels, may_lose_seats: true) else panic("none fits")
   expect tunings.map(tuning => Int(tuning.reduction)) == steps
   expect tunings.all(tuning => tuning.drive.turns == turns and amplifier.can_supply(tuning.drive))
