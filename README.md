@@ -189,10 +189,13 @@ with their levels and verdicts at the click. The rest of the report is the same 
 - The chosen click is one that the knob has, and its calculated current and voltage are within the
   ratings. Of the clicks that fit them, it's the nearest to the printed current, or the lower of
   two. A click is chosen if any fits. With `--one-current`, all the seatings get the same one.
+- A run that lays out a hall only exits with 0 if it has a layout, and with `clicks`, a click for
+  every seating.
 - Every seat that's weak at that click is passed, as weak, to one of its seating's lists. A warning
   is worked out just when the click changes some seat's verdict, and has just the seats that change.
 - The report describes the chosen layout, and leaves out no seating. Every weak seat is passed to
   its seating's list of seats. When seats are marked on the map, no other seat's mark hides a `W`.
+- In the map's cells, every part of every forbidden area is a `#`, unless a seat is in that cell.
 - The steps that read the file keep every seating and its name, every forbidden area in full, and
   just the stretches of route that were listed. A seating gets as many seats as were listed for it,
   shared ones included, with no two at the same place and height.
@@ -225,14 +228,15 @@ program would stop without printing a layout.
   serve as many. Reductions and rejections start from that current.
 - That a layout is turned down by the fewest steps, with the right turns, and the list of the seats
   that it gives up.
-- How many layouts are counted as rejected, and the exit codes.
+- How many layouts are counted as rejected, and the rest of what the exit codes mean.
 - That advice on a larger amplifier is for the largest of the currents, and that `--one-current`
   is passed on from the command line.
 - That `clicks` changes nothing but the Knob lines, the warnings and their lists, and that the
   digits of the current and of `amps` are read exactly when clicks are compared.
 - The rest of reading the file, such as the ratings, `clicks` and where each seat is.
 - Printing the report and the map, including that each seating's block has its own figures, click
-  and Warning line, the counts on that line, and the order of each list.
+  and Warning line, the counts on that line, and the order of each list. So are which cell of the
+  map a point is in, and the note that the wire passes close to a forbidden area.
 
 A separate checker, [test/random_halls.py](test/random_halls.py), reads the reports for 600 random
 halls, half of them measured to the millimeter and with fractional ratings. It checks the path, and

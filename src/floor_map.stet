@@ -38,12 +38,37 @@ fn Grid.hides_wire(self, forbidden: [Area], circuit: Circuit) -> Bool {
 }
 
 fn Grid.fill(self, edit cells: [u8], area: Area, mark: u8) {
+  claim cells.size == (old cells).size
+  claim every point: Point {
+    if area.has(point) { cells.get(@cell(point)) == mark }
+  }
+
+  claim every at, cell in cells { cell == mark or cell == (old cells)[at] }
+
   for row in @row(area.low)..=@row(area.high) {
-    for column in @column(area.low)..=@column(area.high) { cells[row * @columns + column] = mark }
+    invariant every point: Point {
+      if area.has(point) and @row(point) < row { cells.get(@cell(point)) == mark }
+    }
+
+    for column in @column(area.low)..=@column(area.high) {
+      invariant every point: Point {
+        if area.has(point) and (@row(point), @column(point)) < (row, column) {
+          cells.get(@cell(point)) == mark
+        }
+      }
+
+      cells[row * @columns + column] = mark
+    }
   }
 }
 
 fn Grid.draw_floor(self, hall: Hall, circuit: Circuit) -> List<u8> {
+  claim every area in hall.forbidden {
+    every point: Point {
+      if area.has(point) { result.get(@cell(point)) == '#' }
+    }
+  }
+
   var cells = List.filled(@rows * @columns, u8('.'))
   for row in 1..@rows - 1 {
     for column in 1..@columns - 1 { cells[row * @columns + column] = ' ' }
@@ -66,6 +91,10 @@ fn Grid.draw_seats(self, edit cells: [u8], readings: [Reading]) {
     if reading.level < -30 { cells[@cell(reading.seat.ear.over)] == 'W' }
   }
 
+  claim every at, cell in cells {
+    cell == (old cells)[at] or any reading in readings { @cell(reading.seat.ear.over) == at }
+  }
+
   for reading in readings {
     edit cell = cells[@cell(reading.seat.ear.over)]
     match verdict(reading.level) {
@@ -76,10 +105,25 @@ fn Grid.draw_seats(self, edit cells: [u8], readings: [Reading]) {
   }
 }
 
+fn Grid.draw_cells(self, hall: Hall, circuit: Circuit, readings: [Reading]) -> List<u8> {
+  // Only a seat's mark can hide any part of a forbidden area.
+  claim every area in hall.forbidden {
+    every point: Point {
+      if area.has(point) {
+        result.get(@cell(point)) == '#'
+          or any reading in readings { @cell(reading.seat.ear.over) == @cell(point) }
+      }
+    }
+  }
+
+  var cells = @draw_floor(hall, circuit)
+  @draw_seats(edit cells, readings)
+  cells
+}
+
 pub fn draw(hall: Hall, circuit: Circuit, readings: [Reading]) -> Text {
   grid = Grid(hall.room)
-  var cells = grid.draw_floor(hall, circuit)
-  grid.draw_seats(edit cells, readings)
+  cells = grid.draw_cells(hall, circuit, readings)
 
   var text = "Map of the {meters(hall.room.high.x)} by {meters(hall.room.high.y)} m room, "
     + "with (0, 0) at the bottom left:\n"

@@ -41,6 +41,8 @@ spec fn is_as_near(a: Int, b: Int, clicks: Int, rating: Integer, wanted: Integer
 
 // Whether the knob has any click that the amplifier can supply.
 pub fn has_click(clicks: Clicks, amplifier: Amplifier, drive: Drive) -> Bool {
+  claim result == any click in 1..=clicks { fits(click, clicks, amplifier, drive) }
+
   any click in 1..=clicks {
     amplifier.can_supply(drive_at(click, clicks, amplifier, drive))
   }
@@ -54,6 +56,8 @@ pub fn nearest_click(clicks: Clicks, amplifier: Amplifier, drive: Drive, amps: S
   claim if result is some(given) {
     1 <= given <= clicks and fits(given, clicks, amplifier, drive)
   }
+
+  claim (result is not none) == has_click(clicks, amplifier, drive)
 
   // If any click fits, we're given the nearest that does.
   claim every click in 1..=clicks {

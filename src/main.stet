@@ -4,6 +4,7 @@ import io
 import system
 import ./hall { Hall }
 import ./hall_file
+import ./knob { has_click }
 import ./plan
 import ./report
 
@@ -35,6 +36,16 @@ fn main() -> u8 {
       and any plan.lay_out(planned_hall, _) returned made {
         identical(planned_hall, reported_hall) and identical(made, reported_plan)
       }
+  }
+
+  // Once there's a report, success means that it has a layout, and that no Knob line says "none".
+  claim every plan.lay_out(planned_hall, _) returned made {
+    result != 0
+      or (made.chosen is some(chosen) and every tuning in chosen.tunings {
+        if planned_hall.amplifier.clicks is some(clicks) {
+          has_click(clicks, planned_hall.amplifier, tuning.drive)
+        }
+      })
   }
 
   options = cli.read<Options>("hearing-loop") catch e { return cli.report(e) }
