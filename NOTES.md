@@ -1,9 +1,9 @@
 # Notes
 
 ## Open questions about the spec
-- Is a lower click what you want when the nearest one needs more voltage than the amplifier has? The
-  ticket on clicks asks for the nearest, but rule 3 outranks it. So the Knob line gives the nearest
-  click that fits, or says that there's none.
+- Should a layout that's turned down take account of `clicks`? Rule 12 keeps that advice the same
+  with `clicks` as without, so it can name a current that no click gives. A run without the seats
+  that it gives up then has the Knob line, and any warning.
 
 ## Rules that must always hold
 1. The wire is one closed circuit, laid a whole number of times. That one wire, with one number of
@@ -19,8 +19,8 @@
 7. Turning the current down never costs us a good seat, and never leaves us over either rating.
 8. A layout that makes a field in every seating is never rejected if, with some allowed number of
    turns, our amplifier can drive each seating at some step with all of its good seats still good.
-9. Without `--one-current`, no seating gets fewer good seats than any other current would give it
-   from that wire.
+9. Without `--one-current`, no seating gets fewer good seats than any other current, in steps of
+   0.1 dB, would give it from that wire.
 10. Any click that we're given is one that our knob has.
 11. With `--one-current`, every seating has the same Knob line.
 12. Apart from its Knob and Warning lines, and its lists of the seats that change at a click, a
@@ -55,7 +55,7 @@
   gets the one whose largest reduction is least, and then the fewest. If none will do, the layout is
   rejected.
 - With `--one-current`, the full current and its reduction are those for all the seatings' seats as
-  one list, with a seat in it once for each seating that has it. That can leave a seating with no
+  one list, with a seat in it once for each seating that has it. That may leave a seating with no
   good seat.
 - A reduced layout is ranked like any other, and isn't counted as rejected. Its current, voltage and
   levels are the reduced ones, in the table too. Only the heading, or the block of each seating
@@ -71,7 +71,8 @@
   the nearest, with the fewest places that will do.
 - With `clicks`, a Knob line comes just before each Voltage line. Of the clicks that fit both
   ratings, it gives the one whose current is nearest to the printed current, or the lower of two.
-  Distances are exact, for the current and `amps` as the Current line has them.
+  Distances are exact, for the current and `amps` as the Current line has them. So a lower click
+  is given when the nearest needs too much voltage.
 - Seats are judged at a click's exact current, and compared with their verdicts at the printed one.
   Any change brings the Warning line and the list, even one for the better. Seats with the same
   level are listed in the file's order.
