@@ -409,10 +409,6 @@ proof fn no_more_good_seats(lowered: [Tuning], best: [Tuning], levels: [List<Lev
 
   claim if every at, tuning in best { has_best_gain(tuning.coverage.good, levels[at]) } {
     lowered.sum(tuning => tuning.coverage.good) <= best.sum(tuning => tuning.coverage.good)
-  } by {
-    prove every at, tuning in lowered { tuning.coverage.good <= best[at].coverage.good } by {
-      best_is_unbeaten(best[at].coverage.good, levels[at], tuning.coverage.gain)
-    }
   }
 
   claim if has_best_gain(best.sum(tuning => tuning.coverage.good), as_one_list(levels))
