@@ -160,10 +160,13 @@ pub fn margin(levels: [Level], gain: Int) -> Size {
 // The current times the number of turns.
 pub fn ampere_turns(gain: Int) -> F64 { 10.0.pow(F64(gain) / 200.0) }
 
-// The gain of some ampere-turns that an amplifier can supply, rounded down.
-pub fn gain_of(supplied: F64) -> Int {
-  (200.0 * supplied.log10()).floor().to_int(high: 1200)
-    else panic("the most is 1,000 A in 1,000 turns")
+// No amplifier reaches this gain, which is the first step above 1,000 A in 1,000 turns.
+pub const gain_limit = 1201
+
+// Returns the first gain above some ampere-turns that an amplifier can supply.
+pub fn gain_above(supplied: F64) -> Int {
+  (200.0 * supplied.log10() + 1.0).floor().to_int(high: gain_limit)
+    else panic("the ratings and the turns have limits")
 }
 
 // A range that has both ends of a sorted run has all of it.
@@ -187,7 +190,7 @@ proof fn window_is_largest(rising: [Level], first: Int, from: Int) {
 
 // A seat with no field isn't good at any gain that an amplifier can supply.
 pub proof fn best_is_unbeaten(good: Int, levels: [Level], gain: Int) {
-  require has_best_gain(good, levels), gain <= 1201
+  require has_best_gain(good, levels), gain <= gain_limit
   claim good_seats(levels, gain) <= good
 
   prove good_seats(levels, gain) == seats_between(levels, -30 - gain, -30 - gain + 60)

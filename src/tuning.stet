@@ -1,8 +1,8 @@
 // The one number of turns that a circuit is laid with, and each seating's current.
 import ./amplifier { Drive, Needs, drive_with, is_within }
 import ./coverage {
-  Coverage, Level, ampere_turns, best_is_unbeaten, cover, cover_at, gain_of, good_seats,
-  has_best_gain, is_count_of, is_spread_of, keeps_good_seats, margin, silence,
+  Coverage, Level, ampere_turns, best_is_unbeaten, cover, cover_at, gain_above, gain_limit,
+  good_seats, has_best_gain, is_count_of, is_spread_of, keeps_good_seats, margin, silence,
 }
 import ./hall { Hall }
 import ./impedance { Load, Turns }
@@ -307,10 +307,10 @@ pub fn tune(hall: Hall, load: Load, levels: [List<Level>]) -> List<Tuning>? {
 
 // Returns the highest gain, up to `full`, that fits both ratings with these turns.
 fn highest_gain(hall: Hall, load: Load, full: Int, turns: Turns) -> Int {
-  claim result <= full and result <= 1201 and fits(hall, load, result, turns)
+  claim result <= full and result <= gain_limit and fits(hall, load, result, turns)
 
   // It may be thousands of steps down, so this starts just above where the ratings put it.
-  var gain = min(full, gain_of(hall.amplifier.reach(hall.wire, load, turns)) + 1)
+  var gain = min(full, gain_above(hall.amplifier.reach(hall.wire, load, turns)))
   while not hall.amplifier.can_supply(drive_with(hall.wire, load, ampere_turns(gain), turns)) {
     gain -= 1
   }
@@ -355,7 +355,7 @@ pub fn turn_down(hall: Hall, load: Load, levels: [List<Level>], tunings: [Tuning
 
   prove every at, tuning in lowered {
     tuning.coverage.gain == highest_gain(hall, load, tunings[at].full_gain(), turns)
-      and tuning.coverage.gain <= 1201
+      and tuning.coverage.gain <= gain_limit
       and tuning.coverage.good == good_seats(levels[at], tuning.coverage.gain)
   }
 
@@ -403,7 +403,7 @@ proof fn good_seats_add_up(tunings: [Tuning], levels: [List<Level>], gain: Int) 
 proof fn no_more_good_seats(lowered: [Tuning], best: [Tuning], levels: [List<Level>]) {
   require lowered.size == best.size == levels.size, levels.size > 0
   require every at, tuning in lowered {
-    tuning.coverage.gain <= 1201
+    tuning.coverage.gain <= gain_limit
       and tuning.coverage.good == good_seats(levels[at], tuning.coverage.gain)
   }
 

@@ -135,7 +135,8 @@ def check_forbidden(hall, runs, rows, notes):
     size = math.ceil(max(in_millimeters(*hall["room"].values())) / 72)
 
     def cells_between(*corners):
-        xs, ys = zip(*(((2 * x + size) // (2 * size), (y + size) // (2 * size)) for x, y in corners))
+        xs = [(2 * x + size) // (2 * size) for x, _ in corners]
+        ys = [(y + size) // (2 * size) for _, y in corners]
         return {(x, y) for x in range(min(xs), max(xs) + 1) for y in range(min(ys), max(ys) + 1)}
 
     forbidden = {cell for area in hall["forbidden"]
