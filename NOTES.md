@@ -15,7 +15,7 @@
    seat is hidden from us.
 5. No layout that was compared, and that our amplifier can drive, is more even than the one we get.
 6. The level and the verdict given for a seat are what the printed wire and turns, and its
-   seating's printed current, make there. A list that names another current is for that one.
+   seating's printed current, make there.
 7. Turning the current down never costs us a good seat, and never leaves us over either rating.
 8. A layout that makes a field in every seating is never rejected if, with some allowed number of
    turns, our amplifier can drive each seating at some step with all of its good seats still good.
@@ -62,8 +62,10 @@
   that's lowered, says "Reduced", and by how much.
 - Levels are rounded to 0.1 dB before they're judged, so -3.0 dB and +3.0 dB are good. One below
   -60 dB prints as "no signal".
-- A listed level is for the printed current. The counts, the spread, the voltage and the ranking are
-  for the current before it's rounded, so the spread can be 0.1 dB from that of the listed levels.
+- Rule 6 is about a seating's own map and list. The seats that change at a click are given for that
+  click, and those that are given up for the layout that's turned down.
+- The counts, the spread, the voltage and the ranking are for the current before it's rounded, so
+  the spread can be 0.1 dB from that of the levels in a seating's list.
 - A layout with no field at any seat of some seating counts as rejected, even if it's the only one.
 - A current or a voltage is printed with two places, or more if that would put it over a rating or
   over half a percent out. A seating's current also gets more if fewer would need too much voltage,

@@ -184,15 +184,15 @@ with their levels and verdicts at the click. The rest of the report is the same 
   There's advice just when the amplifier can't drive that layout, or any other that's as even.
 - What we're told our amplifier could drive, turned down, is a rejected layout with more good seats
   than the chosen one. Its calculated current and voltage are within the ratings in every seating,
-  and its counts are for those currents. If any rejected layout has more good seats once it's turned
-  down, we're told of one that's at least as even.
+  and its counts are for those currents. If any rejected layout with a field in every seating has
+  more good seats once it's turned down, we're told of one that's at least as even.
 - The chosen click is one that the knob has, and its calculated current and voltage are within the
   ratings. Of the clicks that fit them, it's the nearest to the printed current, or the lower of
   two. A click is chosen if any fits. With `--one-current`, all the seatings get the same one.
-- A run that lays out a hall only exits with 0 if it has a layout, and with `clicks`, a click for
-  every seating.
 - Every seat that's weak at that click is passed, as weak, to one of its seating's lists. A warning
   is worked out just when the click changes some seat's verdict, and has just the seats that change.
+- A run that lays out a hall only exits with 0 if it has a layout, and with `clicks`, a click for
+  every seating.
 - The report describes the chosen layout, and leaves out no seating. Every weak seat is passed to
   its seating's list of seats. When seats are marked on the map, no other seat's mark hides a `W`.
 - In the map's cells, every part of every forbidden area is a `#`, unless a seat is in that cell.
@@ -235,8 +235,8 @@ program would stop without printing a layout.
   digits of the current and of `amps` are read exactly when clicks are compared.
 - The rest of reading the file, such as the ratings, `clicks` and where each seat is.
 - Printing the report and the map, including that each seating's block has its own figures, click
-  and Warning line, the counts on that line, and the order of each list. So are which cell of the
-  map a point is in, and the note that the wire passes close to a forbidden area.
+  and Warning line, the counts on that line, and the order of each list.
+- Which cell of the map a point is in, and the note that the wire passes close to a forbidden area.
 
 A separate checker, [test/random_halls.py](test/random_halls.py), reads the reports for 600 random
 halls, half of them measured to the millimeter and with fractional ratings. It checks the path, and
