@@ -1,10 +1,5 @@
 # Notes
 
-## Open questions about the spec
-- Should a layout that's turned down take account of `clicks`? Rule 12 keeps that advice the same
-  with `clicks` as without, so it can name a current that no click gives. A run without the seats
-  that it gives up then has the Knob line, and any warning.
-
 ## Rules that must always hold
 1. The wire is one closed circuit, laid a whole number of times. That one wire, with one number of
    turns, serves every seating.
