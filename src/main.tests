@@ -1,5 +1,5 @@
 // These tests run the real main on a simulated machine.
-import server/scenarios { CommandResult, run_command, start_command }
+import server/scenarios { CommandResult, run_command, start_command, write_file }
 
 const lunch: [u8] = embed "../examples/lunch.json"
 const lunch_report: [u8] = embed "../examples/lunch.txt"
@@ -196,6 +196,14 @@ test "forbidden areas that cut every circuit leave no layout" with scenarios {
   })
 }
 
+test "a door that cuts the only route leaves no layout" with scenarios {
+  check_case("door_cuts_route", exit_code: 1)
+}
+
+test "two rings that meet at a corner are laid as a figure-eight" with scenarios {
+  check_case("corner_rings", "--all-seats")
+}
+
 test "a doorsill that's too shallow for the map is drawn over the wire" with scenarios {
   check_case("doorsill")
 }
@@ -216,23 +224,10 @@ test "permitting a fine grid as well doesn't lose the loop around the hall" with
   })
 }
 
-// A hall with a route every meter each way, and 54 seats that a rectangle of 12 by 8 m would serve.
-fn gridded_hall(width: Int, length: Int) -> Text {
-  routes = List.filled_by(width + 1, x => "[[{x}, 0], [{x}, {length}]]")
-    + List.filled_by(length + 1, y => "[[0, {y}], [{width}, {y}]]")
-  """
-    \{"room": \{"width": {width}, "length": {length}}, "amplifier": \{"amps": 4, "volts": 3.7},
-    "routes": [{routes.join(", ")}],
-    "seats": [\{"name": "Seat", "at": [11, 7.5], "columns": 9, "rows": 6, "spacing": [1, 1]}]}
-    """
-}
-
-test "a fine grid in a large hall doesn't lose the rectangle around the seats" with scenarios {
+// The hall is 30 by 20 m, with a route every meter each way.
+test "a search that's cut short says so, and has the rectangle around the seats" with scenarios {
   set_time_limit(120s)
-  with_tool(() => {
-    outcome = run_command("", input: gridded_hall(30, 20))
-    expect outcome.exit_code == 0 and outcome.stdout.contains("0 weak, 54 good, 0 too strong")
-  })
+  check_case("cut_short")
 }
 
 test "one loop serves both a lunch and a dance" with scenarios {
@@ -288,6 +283,10 @@ test "--one-current gives every seating the same current" with scenarios {
 test "--one-current changes nothing in a file without seatings" with scenarios {
   with_tool(() => {
     expect run_command("lunch.json --one-current") == run_command("lunch.json")
+
+    write_file("hall.json", case_file("named_file.json"))
+    expect run_command("hall.json --one-current")
+      == CommandResult { stdout: case_file("named_file.txt") }
   })
 }
 
@@ -378,6 +377,18 @@ test "even with --all-seats, the click's list has just the seats that change" wi
   check_case("all_seats_at_click", "--all-seats")
 }
 
+test "a single named seating has its Knob and Warning lines in its own block" with scenarios {
+  check_case("one_named_seating")
+}
+
+test "a click that changes a verdict for the better brings a warning too" with scenarios {
+  check_case("better_at_click")
+}
+
+test "seatings that no click can drive are printed, but aren't a success" with scenarios {
+  check_case("seatings_no_click", exit_code: 1)
+}
+
 test "a bad number of clicks exits with 2, and says where" with scenarios {
   with_tool(() => {
     outcome = run_command("", input: with_clicks(lunch, each("0", "12.5")))
@@ -412,6 +423,14 @@ test "a bad file or option exits with 2" with scenarios {
     }
 
     expect run_command("lunch.json --effort 0").exit_code == 2
+  })
+}
+
+test "too large an --effort exits with 2, and is named" with scenarios {
+  with_tool(() => {
+    outcome = run_command("--effort 21", input: case_file("named_file.json"))
+    expect (outcome.exit_code, outcome.stdout) == (2, "")
+    expect outcome.stderr.contains("effort")
   })
 }
 
