@@ -1,5 +1,5 @@
 // How well the seats are served. Levels and gains are whole tenths of a decibel, so a seat is
-// judged by just the number that's printed for it.
+// judged by just the number that's printed for it. A gain is counted from one ampere in one turn.
 
 const standard_field = 0.4  // A/m
 const tolerance = 30
@@ -18,14 +18,8 @@ pub type Spread = Int where 0 <= it <= largest_useful_level + 1
 
 pub type Verdict = weak | good | too_strong
 
-// The result of feeding a layout with some current.
-pub data Coverage {
-  gain: Int,  // above one ampere in one turn
-  weak: Size,
-  good: Size,
-  too_strong: Size,
-  spread: Spread,
-}
+// How a group of seats fares at some current.
+pub data Coverage { weak: Size, good: Size, too_strong: Size, spread: Spread }
 
 // A hearing aid responds alike to an upward field and a downward one.
 pub fn level_of(field: F64) -> Level {
@@ -49,16 +43,19 @@ spec fn seats_between(levels: [Level], low: Int, high: Int) -> Int {
   levels.count(level => level > silence and low <= level <= high)
 }
 
-// Returns the gain that makes the most seats good, and puts the standard field midway between the
-// weakest and the strongest of them. Of several such groups of seats, it serves the one that needs
-// the least current. Returns none if no seat has any field.
-fn best_gain(levels: [Level]) -> Int? {
+// Returns the gain of the full current, given each seat's level for one ampere in one turn. It
+// makes the most seats good, and puts the standard field midway between the weakest and the
+// strongest of them. Of several such groups of seats, it serves the one that needs the least
+// current. Returns none if no seat has any field.
+pub fn best_gain(levels: [Level]) -> Int? {
   claim (result is none) == every level in levels { level <= silence }
   claim if result is some(best) {
     every from: Int {
       seats_between(levels, from, from + 60) <= seats_between(levels, -30 - best, 30 - best)
     }
   }
+
+  claim if result is some(best) { has_best_gain(good_seats(levels, best), levels) }
 
   var rising = levels.filter(level => level > silence)
   rising.sort_by_int(level => level)
@@ -92,11 +89,11 @@ fn best_gain(levels: [Level]) -> Int? {
 }
 
 // Each seat is counted once, and under the right heading.
-pub spec fn is_count_of(coverage: Coverage, levels: [Level]) -> Bool {
+pub spec fn is_count_of(coverage: Coverage, levels: [Level], gain: Int) -> Bool {
   coverage.weak + coverage.good + coverage.too_strong == levels.size
-    and coverage.weak == levels.count(level => level + coverage.gain < -30)
-    and coverage.good == levels.count(level => -30 <= level + coverage.gain <= 30)
-    and coverage.too_strong == levels.count(level => level + coverage.gain > 30)
+    and coverage.weak == levels.count(level => level + gain < -30)
+    and coverage.good == levels.count(level => -30 <= level + gain <= 30)
+    and coverage.too_strong == levels.count(level => level + gain > 30)
 }
 
 pub spec fn is_spread_of(spread: Int, levels: [Level]) -> Bool {
@@ -110,18 +107,9 @@ pub spec fn has_best_gain(good: Int, levels: [Level]) -> Bool {
   every from: Int { seats_between(levels, from, from + 60) <= good }
 }
 
-// `levels` has each seat's level for one ampere in one turn. Returns none if no current would help.
-pub fn cover(levels: [Level]) -> Coverage? {
-  claim if result is some(coverage) { is_count_of(coverage, levels) }
-  claim if result is some(coverage) { is_spread_of(coverage.spread, levels) }
-  claim if result is some(coverage) { has_best_gain(coverage.good, levels) }
-  claim (result is none) == every level in levels { level <= silence }
-
-  cover_at(levels, try best_gain(levels))
-}
-
-pub fn cover_at(levels: [Level], gain: Int) -> Coverage {
-  claim result.gain == gain and is_count_of(result, levels) and is_spread_of(result.spread, levels)
+// Counts the seats once `gain` is added to each level.
+pub fn cover(levels: [Level], gain: Int) -> Coverage {
+  claim is_count_of(result, levels, gain) and is_spread_of(result.spread, levels)
 
   var weak = 0, good = 0, too_strong = 0
   for level in levels {
@@ -134,7 +122,7 @@ pub fn cover_at(levels: [Level], gain: Int) -> Coverage {
 
   (some(weakest), some(strongest)) = (levels.min(), levels.max()) else panic("a hall has seats")
   spread = min(strongest - weakest, largest_useful_level + 1)
-  Coverage { gain, weak, good, too_strong, spread }
+  Coverage { weak, good, too_strong, spread }
 }
 
 // Whether each seat that's good with this gain is still good with `steps` less.

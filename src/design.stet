@@ -2,7 +2,7 @@
 import ./amplifier { Amplifier, Drive, drive_with, is_within }
 import ./circuit { Circuit }
 import ./coverage {
-  Level, Spread, ampere_turns, are_judged_alike, is_count_of, is_spread_of, level_of, silence,
+  Coverage, Level, ampere_turns, are_judged_alike, is_count_of, is_spread_of, level_of, silence,
   verdict,
 }
 import ./field { vertical_field }
@@ -12,15 +12,12 @@ import ./impedance { Turns }
 import ./search { Layout }
 import ./tuning { Tuning, tune, turn_down }
 
-// The sums of the seatings' counts, and the widest of their spreads.
-pub data Total { weak: Size, good: Size, too_strong: Size, spread: Spread }
-
 // A layout with its turns and currents. The amplifier may or may not be able to drive it.
 pub data Design {
   layout: Layout,
   turns: Turns,
   tunings: List<Tuning>,  // one for each seating
-  total: Total,
+  total: Coverage,        // the sums of the seatings' counts, and the widest of their spreads
   wire_length: Int,
 }
 
@@ -39,7 +36,7 @@ pub fn seat_levels(hall: Hall, circuit: Circuit) -> List<List<Level>> {
   })
 }
 
-spec fn is_total_of(total: Total, tunings: [Tuning]) -> Bool {
+spec fn is_total_of(total: Coverage, tunings: [Tuning]) -> Bool {
   total.weak == tunings.sum(tuning => tuning.coverage.weak)
     and total.good == tunings.sum(tuning => tuning.coverage.good)
     and total.too_strong == tunings.sum(tuning => tuning.coverage.too_strong)
@@ -47,10 +44,10 @@ spec fn is_total_of(total: Total, tunings: [Tuning]) -> Bool {
     and any tuning in tunings { tuning.coverage.spread == total.spread }
 }
 
-fn total_of(tunings: [Tuning]) -> Total {
+fn total_of(tunings: [Tuning]) -> Coverage {
   claim is_total_of(result, tunings)
 
-  Total {
+  Coverage {
     weak: tunings.sum(tuning => tuning.coverage.weak),
     good: tunings.sum(tuning => tuning.coverage.good),
     too_strong: tunings.sum(tuning => tuning.coverage.too_strong),
@@ -67,12 +64,9 @@ pub spec fn Design.is_consistent(self, hall: Hall) -> Bool {
   load = hall.wire.load(@layout.circuit.segments())
   @tunings.size == hall.seatings.size == levels.size
     and (every at, tuning in @tunings {
-      is_count_of(tuning.coverage, levels[at])
+      is_count_of(tuning.coverage, levels[at], tuning.gain)
         and is_spread_of(tuning.coverage.spread, levels[at])
-        and identical(
-          tuning.drive,
-          drive_with(hall.wire, load, ampere_turns(tuning.coverage.gain), @turns),
-        )
+        and identical(tuning.drive, drive_with(hall.wire, load, ampere_turns(tuning.gain), @turns))
     })
     and is_total_of(@total, @tunings)
     and @turns <= hall.wire.max_turns
@@ -135,7 +129,7 @@ pub fn Design.suits(self, amplifier: Amplifier) -> Bool {
 
 // The drive of the seating with the largest current.
 pub fn Design.largest_drive(self) -> Drive {
-  @tunings.max_by(tuning => tuning.coverage.gain)?.drive else panic("a hall has a seating")
+  @tunings.max_by(tuning => tuning.gain)?.drive else panic("a hall has a seating")
 }
 
 // The smaller, the more even.
@@ -149,7 +143,7 @@ pub spec fn Design.is_within(self, amplifier: Amplifier) -> Bool {
 }
 
 // Nobody can hear that one spread of over 60 dB is smaller than another.
-pub spec fn is_as_even(a: Total, b: Total) -> Bool {
+pub spec fn is_as_even(a: Coverage, b: Coverage) -> Bool {
   a.good > b.good or (a.good == b.good and (a.spread <= b.spread or b.spread > 600))
 }
 
@@ -182,14 +176,14 @@ fn keeps_verdicts(tuning: Tuning, fields: [F64], amps: F64) -> Bool {
     every field in fields {
       are_judged_alike(
         level_of(field * amps * F64(tuning.drive.turns)),
-        level_of(field) + tuning.coverage.gain,
+        level_of(field) + tuning.gain,
       )
     }
   }
 
   fields.all(field => {
     verdict(level_of(field * amps * F64(tuning.drive.turns)))
-      == verdict(level_of(field) + tuning.coverage.gain)
+      == verdict(level_of(field) + tuning.gain)
   })
 }
 
@@ -240,7 +234,7 @@ pub fn Design.printed_amps(self, hall: Hall) -> List<Text> {
       field = vertical_field(@layout.circuit.segments(), seat.ear)
       are_judged_alike(
         level_of(field * amps * F64(tuning.drive.turns)),
-        level_of(field) + tuning.coverage.gain,
+        level_of(field) + tuning.gain,
       )
     }
   }
@@ -264,7 +258,7 @@ pub fn Design.printed_amps(self, hall: Hall) -> List<Text> {
 }
 
 // A seat's level at some current.
-pub data Reading { seat: Seat, level: Int }
+pub data Reading { seat: Seat, level: Level }
 
 // For the seating at position `at`, if the amplifier is set to `amps`.
 pub fn Design.readings_at(self, hall: Hall, at: Size, amps: F64) -> List<Reading> {
@@ -305,7 +299,7 @@ pub fn Design.readings(self, hall: Hall, at: Size, amps: Str) -> List<Reading> {
       and @tunings[at].coverage.good == result.count(reading => -30 <= reading.level <= 30)
       and @tunings[at].coverage.too_strong == result.count(reading => reading.level > 30)
   } by {
-    counts_agree(result, seat_levels(hall, @layout.circuit)[at], @tunings[at].coverage.gain)
+    counts_agree(result, seat_levels(hall, @layout.circuit)[at], @tunings[at].gain)
   }
 
   @readings_at(hall, at, read_back(amps))

@@ -40,22 +40,13 @@ fn columns(rows: [List<Text>]) -> Text {
   unicode.format_table(rows, []).lines().map(line => "  {line}\n").join("")
 }
 
-fn counts_text(weak: Size, good: Size, too_strong: Size) -> Text {
-  "{weak} weak, {good} good, {too_strong} too strong"
+fn counts_text(coverage: Coverage) -> Text {
+  "{coverage.weak} weak, {coverage.good} good, {coverage.too_strong} too strong"
 }
 
 fn knob_text(click: Clicks?, clicks: Clicks) -> Text {
   number = click else return "none: even the lowest click needs too much voltage"
   "click {number} of {clicks}"
-}
-
-fn warning_text(readings: [Reading]) -> Text {
-  verdicts = readings.map(reading => verdict(reading.level))
-  "at that click: " + counts_text(
-    verdicts.count(judged => judged == :weak),
-    verdicts.count(judged => judged == :good),
-    verdicts.count(judged => judged == :too_strong),
-  )
 }
 
 fn drive_rows(hall: Hall, tuning: Tuning, amps: Str, warning: Warning?) -> List<List<Text>> {
@@ -76,7 +67,9 @@ fn drive_rows(hall: Hall, tuning: Tuning, amps: Str, warning: Warning?) -> List<
     rows.push(["Knob", knob_text(nearest_click(clicks, amplifier, tuning.drive, amps), clicks)])
   }
 
-  if warning is some(at_click) { rows.push(["Warning", warning_text(at_click.readings)]) }
+  if warning is some(at_click) {
+    rows.push(["Warning", "at that click: {counts_text(at_click.coverage)}"])
+  }
 
   volts = volts_text(tuning.drive, amplifier)
   rows + [["Voltage", "{volts} V at {test_hertz} Hz (it has {amplifier.volts} V)"]]
@@ -95,7 +88,7 @@ pub proof fn one_current_has_one_click(hall: Hall, layout: Layout, at: Size, cli
 
 fn coverage_rows(coverage: Coverage) -> List<List<Text>> {
   [
-    ["Seats", counts_text(coverage.weak, coverage.good, coverage.too_strong)],
+    ["Seats", counts_text(coverage)],
     ["Spread", "{spread_text(coverage.spread)} from the weakest seat to the strongest"],
   ]
 }
@@ -117,8 +110,7 @@ fn headline(hall: Hall, design: Design, currents: [Text]) -> Text {
     rows.push(["Wire", wire])
     rows += coverage_rows(design.tunings[0].coverage)
   } else {
-    counts = counts_text(design.total.weak, design.total.good, design.total.too_strong)
-    rows += [["Wire", wire], ["Seats", "{counts} in all"]]
+    rows += [["Wire", wire], ["Seats", "{counts_text(design.total)} in all"]]
   }
 
   "Most even layout: {design.layout.shape.title}\n" + columns(rows)
@@ -181,7 +173,7 @@ fn seats_given_up(hall: Hall, design: Design) -> List<List<Text>> {
   var rows = List<List<Text>>()
   for at, seating in hall.seatings {
     for index, seat in seating.seats {
-      level = levels[at][index] + design.tunings[at].coverage.gain
+      level = levels[at][index] + design.tunings[at].gain
       if verdict(level) == :good { continue }
 
       var row: List<Text> = [seat.name, place(seat.ear.over), verdict_text(level)]

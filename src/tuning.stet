@@ -1,7 +1,7 @@
 // The one number of turns that a circuit is laid with, and each seating's current.
 import ./amplifier { Drive, Needs, drive_with, is_within }
 import ./coverage {
-  Coverage, Level, ampere_turns, best_is_unbeaten, cover, cover_at, gain_above, gain_limit,
+  Coverage, Level, ampere_turns, best_gain, best_is_unbeaten, cover, gain_above, gain_limit,
   good_seats, has_best_gain, is_count_of, is_spread_of, keeps_good_seats, margin, silence,
 }
 import ./hall { Hall }
@@ -9,6 +9,7 @@ import ./impedance { Load, Turns }
 
 // What one seating gets.
 pub data Tuning {
+  gain: Int,
   coverage: Coverage,
   drive: Drive,
   reduction: Size,  // how far this current is below the full one, in tenths of a decibel
@@ -18,8 +19,7 @@ pub data Tuning {
 data Span { full: Int, margin: Size }
 
 spec fn is_span_of(span: Span, levels: [Level]) -> Bool {
-  cover(levels) is some(at_full)
-    and span.full == at_full.gain
+  best_gain(levels) == span.full
     and has_best_gain(good_seats(levels, span.full), levels)
     and every steps: Size {
       keeps_good_seats(levels, span.full, steps) == (steps <= span.margin)
@@ -29,8 +29,8 @@ spec fn is_span_of(span: Span, levels: [Level]) -> Bool {
 fn span_of(levels: [Level]) -> Span {
   claim is_span_of(result, levels)
 
-  at_full = cover(levels) else panic("some seat has a field")
-  Span { full: at_full.gain, margin: margin(levels, at_full.gain) }
+  full = best_gain(levels) else panic("some seat has a field")
+  Span { full, margin: margin(levels, full) }
 }
 
 // A seat is in it once for each seating that has it.
@@ -139,13 +139,14 @@ fn tuning_at(
   reduction: Size,
   turns: Turns,
 ) -> Tuning {
-  claim result.reduction == reduction and result.coverage.gain == full - reduction
-  claim is_count_of(result.coverage, levels) and is_spread_of(result.coverage.spread, levels)
+  claim result.reduction == reduction and result.gain == full - reduction
+  claim is_count_of(result.coverage, levels, result.gain)
+    and is_spread_of(result.coverage.spread, levels)
   claim identical(result.drive, drive_with(hall.wire, load, ampere_turns(full - reduction), turns))
 
   gain = full - reduction
   drive = drive_with(hall.wire, load, ampere_turns(gain), turns)
-  Tuning { coverage: cover_at(levels, gain), drive, reduction }
+  Tuning { gain, coverage: cover(levels, gain), drive, reduction }
 }
 
 // The levels that decide the current of the seating at position `at`.
@@ -156,9 +157,9 @@ spec fn deciding(hall: Hall, levels: [List<Level>], at: Int) -> [Level] {
 // Whether these seats' current fits both ratings, at most `most` steps below their full one, and
 // with all the good seats still good.
 spec fn will_do(hall: Hall, load: Load, levels: [Level], turns: Turns, most: Int) -> Bool {
-  cover(levels) is some(at_full) and any gain: Int {
-    at_full.gain - most <= gain <= at_full.gain
-      and keeps_good_seats(levels, at_full.gain, at_full.gain - gain)
+  best_gain(levels) is some(full) and any gain: Int {
+    full - most <= gain <= full
+      and keeps_good_seats(levels, full, full - gain)
       and fits(hall, load, gain, turns)
   }
 }
@@ -173,12 +174,12 @@ pub fn tune(hall: Hall, load: Load, levels: [List<Level>]) -> List<Tuning>? {
   // Each seating's figures are for its own seats and gain, and all have the same turns.
   claim if result is some(tunings) {
     tunings.size == levels.size and every at, tuning in tunings {
-      is_count_of(tuning.coverage, levels[at])
+      is_count_of(tuning.coverage, levels[at], tuning.gain)
         and is_spread_of(tuning.coverage.spread, levels[at])
         and tuning.drive.turns <= hall.wire.max_turns
         and identical(
           tuning.drive,
-          drive_with(hall.wire, load, ampere_turns(tuning.coverage.gain), tunings[0].drive.turns),
+          drive_with(hall.wire, load, ampere_turns(tuning.gain), tunings[0].drive.turns),
         )
     }
   }
@@ -198,9 +199,9 @@ pub fn tune(hall: Hall, load: Load, levels: [List<Level>]) -> List<Tuning>? {
   // A reduction is from the full current, and costs no good seat.
   claim if result is some(tunings) {
     every at, tuning in tunings {
-      cover(deciding(hall, levels, at)) is some(at_full)
-        and tuning.coverage.gain == at_full.gain - tuning.reduction
-        and keeps_good_seats(levels[at], at_full.gain, tuning.reduction)
+      best_gain(deciding(hall, levels, at)) is some(full)
+        and tuning.gain == full - tuning.reduction
+        and keeps_good_seats(levels[at], full, tuning.reduction)
     }
   }
 
@@ -208,7 +209,7 @@ pub fn tune(hall: Hall, load: Load, levels: [List<Level>]) -> List<Tuning>? {
   claim if result is some(tunings) {
     every tuning in tunings {
       every gain: Int {
-        if tuning.coverage.gain < gain <= tuning.coverage.gain + tuning.reduction {
+        if tuning.gain < gain <= tuning.gain + tuning.reduction {
           not fits(hall, load, gain, tuning.drive.turns)
         }
       }
@@ -235,7 +236,7 @@ pub fn tune(hall: Hall, load: Load, levels: [List<Level>]) -> List<Tuning>? {
   // So it has the fewest turns with which the amplifier can make these fields, if there are any.
   claim if result is some(tunings) {
     every turns in 1..=hall.wire.max_turns {
-      if every tuning in tunings { fits(hall, load, tuning.coverage.gain, turns) } {
+      if every tuning in tunings { fits(hall, load, tuning.gain, turns) } {
         every tuning in tunings {
           is_within(tuning.drive, hall.amplifier) and tuning.drive.turns <= turns
         }
@@ -260,7 +261,7 @@ pub fn tune(hall: Hall, load: Load, levels: [List<Level>]) -> List<Tuning>? {
   prove every at, tuning in tunings {
     tuning.reduction == reductions[at]
       and tuning.drive.turns == turns
-      and tuning.coverage.gain == spans[at].full - reductions[at]
+      and tuning.gain == spans[at].full - reductions[at]
   }
 
   prove every at, span in spans { keeps_good_seats(levels[at], span.full, reductions[at]) } by {
@@ -275,10 +276,9 @@ pub fn tune(hall: Hall, load: Load, levels: [List<Level>]) -> List<Tuning>? {
   }
 
   prove if hall.has_one_current and levels.size > 0 {
-    tunings.sum(tuning => tuning.coverage.good)
-      == good_seats(as_one_list(levels), tunings[0].coverage.gain)
+    tunings.sum(tuning => tuning.coverage.good) == good_seats(as_one_list(levels), tunings[0].gain)
   } by {
-    good_seats_add_up(tunings, levels, tunings[0].coverage.gain)
+    good_seats_add_up(tunings, levels, tunings[0].gain)
   }
 
   prove every other in 1..=hall.wire.max_turns {
@@ -294,8 +294,7 @@ pub fn tune(hall: Hall, load: Load, levels: [List<Level>]) -> List<Tuning>? {
   spec largest: Size = reductions.max() else 0
   prove every reduction in reductions { reduction <= largest }
   prove every other in 1..=hall.wire.max_turns {
-    if levels.size > 0
-        and every tuning in tunings { fits(hall, load, tuning.coverage.gain, other) } {
+    if levels.size > 0 and every tuning in tunings { fits(hall, load, tuning.gain, other) } {
       turns <= other and every tuning in tunings { is_within(tuning.drive, hall.amplifier) }
     }
   } by {
@@ -318,7 +317,7 @@ fn highest_gain(hall: Hall, load: Load, full: Int, turns: Turns) -> Int {
   gain
 }
 
-fn Tuning.full_gain(self) -> Int { @coverage.gain + @reduction }
+fn Tuning.full_gain(self) -> Int { @gain + @reduction }
 
 // Chooses the turns and the steps again, by the rule that gave `tunings`, but goes as far down as
 // the ratings need, whatever good seats that costs.
@@ -326,12 +325,12 @@ pub fn turn_down(hall: Hall, load: Load, levels: [List<Level>], tunings: [Tuning
   require tunings.size == levels.size
 
   claim result.size == levels.size and every at, tuning in result {
-    is_count_of(tuning.coverage, levels[at])
+    is_count_of(tuning.coverage, levels[at], tuning.gain)
       and is_spread_of(tuning.coverage.spread, levels[at])
       and tuning.drive.turns <= hall.wire.max_turns
       and identical(
         tuning.drive,
-        drive_with(hall.wire, load, ampere_turns(tuning.coverage.gain), result[0].drive.turns),
+        drive_with(hall.wire, load, ampere_turns(tuning.gain), result[0].drive.turns),
       )
   }
 
@@ -354,9 +353,9 @@ pub fn turn_down(hall: Hall, load: Load, levels: [List<Level>], tunings: [Tuning
   })
 
   prove every at, tuning in lowered {
-    tuning.coverage.gain == highest_gain(hall, load, tunings[at].full_gain(), turns)
-      and tuning.coverage.gain <= gain_limit
-      and tuning.coverage.good == good_seats(levels[at], tuning.coverage.gain)
+    tuning.gain == highest_gain(hall, load, tunings[at].full_gain(), turns)
+      and tuning.gain <= gain_limit
+      and tuning.coverage.good == good_seats(levels[at], tuning.gain)
   }
 
   proof no_more_good_seats(lowered, tunings, levels)
@@ -403,8 +402,7 @@ proof fn good_seats_add_up(tunings: [Tuning], levels: [List<Level>], gain: Int) 
 proof fn no_more_good_seats(lowered: [Tuning], best: [Tuning], levels: [List<Level>]) {
   require lowered.size == best.size == levels.size, levels.size > 0
   require every at, tuning in lowered {
-    tuning.coverage.gain <= gain_limit
-      and tuning.coverage.good == good_seats(levels[at], tuning.coverage.gain)
+    tuning.gain <= gain_limit and tuning.coverage.good == good_seats(levels[at], tuning.gain)
   }
 
   claim if every at, tuning in best { has_best_gain(tuning.coverage.good, levels[at]) } {
@@ -412,14 +410,10 @@ proof fn no_more_good_seats(lowered: [Tuning], best: [Tuning], levels: [List<Lev
   }
 
   claim if has_best_gain(best.sum(tuning => tuning.coverage.good), as_one_list(levels))
-      and every tuning in lowered { tuning.coverage.gain == lowered[0].coverage.gain } {
+      and every tuning in lowered { tuning.gain == lowered[0].gain } {
     lowered.sum(tuning => tuning.coverage.good) <= best.sum(tuning => tuning.coverage.good)
   } by {
-    good_seats_add_up(lowered, levels, lowered[0].coverage.gain)
-    best_is_unbeaten(
-      best.sum(tuning => tuning.coverage.good),
-      as_one_list(levels),
-      lowered[0].coverage.gain,
-    )
+    good_seats_add_up(lowered, levels, lowered[0].gain)
+    best_is_unbeaten(best.sum(tuning => tuning.coverage.good), as_one_list(levels), lowered[0].gain)
   }
 }

@@ -16,7 +16,7 @@ fn slow_choice(
   var choices = List<(Int, List<Int>)>()
   for turns in 1..=wire.max_turns {
     steps = levels.filter_map(seating => {
-      full = cover(seating)?.gain else panic("these seats have a field")
+      full = best_gain(seating) else panic("these seats have a field")
       for down in 0..=2000 {
         loses_seat = seating.any(level => level + full >= -30 and level + full - down < -30)
         if loses_seat and not may_lose_seats { break }

@@ -1,6 +1,6 @@
 // How the seats fare at the click that we're given, which is seldom just the printed current.
 import ./amplifier { Clicks }
-import ./coverage { are_judged_alike, verdict }
+import ./coverage { Coverage, are_judged_alike, cover, is_count_of, verdict }
 import ./design { Design, Reading }
 import ./hall { Hall }
 import ./knob { amps_at, nearest_click }
@@ -8,7 +8,7 @@ import ./knob { amps_at, nearest_click }
 // A click that changes some seat's verdict. The levels are those at the click.
 pub data Warning {
   click: Clicks,
-  readings: List<Reading>,  // for all the seating's seats
+  coverage: Coverage,  // of all the seating's seats
   changed: List<Reading>,
 }
 
@@ -42,12 +42,13 @@ pub fn warning_for(hall: Hall, design: Design, at: Size, amps: Str) -> Warning? 
 
   // A warning is for the click that we're given, and only comes if some seat changes there.
   claim if result is some(warning) {
-    hall.amplifier.clicks is some(clicks)
-      and nearest_click(clicks, hall.amplifier, design.tunings[at].drive, amps) == warning.click
-      and warning.readings
-        == design.readings_at(hall, at, amps_at(warning.click, clicks, hall.amplifier))
-      and warning.changed == changes(design.readings(hall, at, amps), warning.readings)
-      and not warning.changed.is_empty()
+    hall.amplifier.clicks is some(clicks) and {
+      at_click = design.readings_at(hall, at, amps_at(warning.click, clicks, hall.amplifier))
+      nearest_click(clicks, hall.amplifier, design.tunings[at].drive, amps) == warning.click
+        and is_count_of(warning.coverage, at_click.map(reading => reading.level), 0)
+        and warning.changed == changes(design.readings(hall, at, amps), at_click)
+        and not warning.changed.is_empty()
+    }
   }
 
   // No change is kept from us.
@@ -63,5 +64,6 @@ pub fn warning_for(hall: Hall, design: Design, at: Size, amps: Str) -> Warning? 
   click = try nearest_click(clicks, hall.amplifier, design.tunings[at].drive, amps)
   readings = design.readings_at(hall, at, amps_at(click, clicks, hall.amplifier))
   changed = changes(design.readings(hall, at, amps), readings)
-  if changed.is_empty() { none } else { Warning { click, readings, changed } }
+  if changed.is_empty() { return none }
+  Warning { click, coverage: cover(readings.map(reading => reading.level), 0), changed }
 }
