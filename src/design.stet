@@ -6,8 +6,8 @@ import ./coverage {
   verdict,
 }
 import ./field { vertical_field }
-import ./figures { amps_text, read_back }
-import ./hall { Hall, Seat, Seating }
+import ./figures { amps_text }
+import ./hall { Hall, Seating }
 import ./impedance { Turns }
 import ./search { Layout }
 import ./tuning { Tuning, tune, turn_down }
@@ -255,68 +255,6 @@ pub fn Design.printed_amps(self, hall: Hall) -> List<Text> {
   }
 
   amps_texts(hall, @tunings, fields)
-}
-
-// A seat's level at some current.
-pub data Reading { seat: Seat, level: Level }
-
-// For the seating at position `at`, if the amplifier is set to `amps`.
-pub fn Design.readings_at(self, hall: Hall, at: Size, amps: F64) -> List<Reading> {
-  require at < hall.seatings.size
-
-  claim result.size == hall.seatings[at].seats.size
-  claim every index, seat in hall.seatings[at].seats {
-    result[index].seat == seat
-      and result[index].level
-        == level_of(vertical_field(@layout.circuit.segments(), seat.ear) * amps * F64(@turns))
-  }
-
-  segments = @layout.circuit.segments()
-  hall.seatings[at].seats.map(seat => Reading {
-    seat,
-    level: level_of(vertical_field(segments, seat.ear) * amps * F64(@turns)),
-  })
-}
-
-// For the seating at position `at`, whose current is printed as `amps`.
-pub fn Design.readings(self, hall: Hall, at: Size, amps: Str) -> List<Reading> {
-  require @suits(hall.amplifier), at < @tunings.size == hall.seatings.size
-  proved require amps == @printed_amps(hall)[at]
-
-  claim result.size == hall.seatings[at].seats.size
-  claim every index, seat in hall.seatings[at].seats { result[index].seat == seat }
-
-  // Each level is what the wire, the turns and the current make, as they're printed.
-  claim amps.to_float() is some(current) and every reading in result {
-    reading.level == level_of(
-      vertical_field(@layout.circuit.segments(), reading.seat.ear) * current * F64(@turns)
-    )
-  }
-
-  // They agree with the counts, which are for the current before it's rounded.
-  claim if @is_consistent(hall) {
-    @tunings[at].coverage.weak == result.count(reading => reading.level < -30)
-      and @tunings[at].coverage.good == result.count(reading => -30 <= reading.level <= 30)
-      and @tunings[at].coverage.too_strong == result.count(reading => reading.level > 30)
-  } by {
-    counts_agree(result, seat_levels(hall, @layout.circuit)[at], @tunings[at].gain)
-  }
-
-  @readings_at(hall, at, read_back(amps))
-}
-
-// Levels that are judged alike, seat by seat, have the same counts.
-proof fn counts_agree(readings: [Reading], levels: [Level], gain: Int) {
-  require readings.size == levels.size
-  require every at, reading in readings { are_judged_alike(reading.level, levels[at] + gain) }
-  claim readings.count(reading => reading.level < -30) == levels.count(level => level + gain < -30)
-  claim readings.count(reading => reading.level > 30) == levels.count(level => level + gain > 30)
-  claim readings.count(reading => -30 <= reading.level <= 30)
-    == levels.count(level => -30 <= level + gain <= 30)
-
-  if readings.size > 0 {
-    counts_agree(readings[..readings.size - 1], levels[..levels.size - 1], gain)
-  }
 }
 
 // If each seating's seats are counted once, so are they all.

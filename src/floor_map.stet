@@ -1,9 +1,9 @@
 // Draws the hall from above, in text, with north at the top.
 import ./circuit { Circuit }
 import ./coverage { verdict }
-import ./design { Reading }
 import ./geometry { Area, Point, meters }
 import ./hall { Hall }
+import ./readings { Reading }
 
 // The room's longer side spans this many columns. A row is as tall as two columns are wide.
 const columns_across = 72

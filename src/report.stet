@@ -1,18 +1,17 @@
 // Puts a plan into words.
 import unicode
-import ./amplifier { Clicks }
+import ./amplifier { Amplifier }
+import ./briefing { Briefing, Knob, brief }
 import ./coverage { Coverage, Spread, largest_useful_level, verdict }
-import ./design { Design, Reading, assess, seat_levels }
+import ./design { Design, seat_levels }
 import ./figures { need_text, volts_text }
 import ./floor_map
 import ./geometry { Point, meters }
-import ./hall { Hall }
+import ./hall { Hall, Seat }
 import ./impedance { test_hertz }
-import ./knob { amps_at, nearest_click }
 import ./plan { Plan, Summary }
-import ./search { Layout }
-import ./tuning { Tuning }
-import ./warning { Warning, warning_for }
+import ./readings { Reading }
+import ./warning { Warning }
 
 const points_per_line = 5
 
@@ -44,46 +43,30 @@ fn counts_text(coverage: Coverage) -> Text {
   "{coverage.weak} weak, {coverage.good} good, {coverage.too_strong} too strong"
 }
 
-fn knob_text(click: Clicks?, clicks: Clicks) -> Text {
-  number = click else return "none: even the lowest click needs too much voltage"
-  "click {number} of {clicks}"
+fn knob_text(knob: Knob) -> Text {
+  click = knob.click else return "none: even the lowest click needs too much voltage"
+  "click {click} of {knob.clicks}"
 }
 
-fn drive_rows(hall: Hall, tuning: Tuning, amps: Str, warning: Warning?) -> List<List<Text>> {
-  // There's a Knob line just if we gave `clicks`, and it's for our knob and this current.
-  claim if hall.amplifier.clicks is none { knob_text never called } else { knob_text called }
-  claim before knob_text(click, clicks) {
-    hall.amplifier.clicks == clicks
-      and click == nearest_click(clicks, hall.amplifier, tuning.drive, amps)
-  }
+fn drive_rows(amplifier: Amplifier, briefing: Briefing) -> List<List<Text>> {
+  // There's a Knob line just if the briefing has a knob, and it's for that one.
+  claim if briefing.knob is none { knob_text never called } else { knob_text called }
+  claim before knob_text(knob) { briefing.knob == knob }
 
-  amplifier = hall.amplifier
-  var rows: List<List<Text>> = [["Current", "{amps} A (the amplifier has {amplifier.amps} A)"]]
+  tuning = briefing.tuning
+  current = "{briefing.amps} A (the amplifier has {amplifier.amps} A)"
+  var rows: List<List<Text>> = [["Current", current]]
   if tuning.reduction > 0 {
     rows.push(["Reduced", "by {decibels(tuning.reduction)} to suit the amplifier"])
   }
 
-  if amplifier.clicks is some(clicks) {
-    rows.push(["Knob", knob_text(nearest_click(clicks, amplifier, tuning.drive, amps), clicks)])
-  }
-
-  if warning is some(at_click) {
-    rows.push(["Warning", "at that click: {counts_text(at_click.coverage)}"])
+  if briefing.knob is some(knob) { rows.push(["Knob", knob_text(knob)]) }
+  if briefing.warning is some(warning) {
+    rows.push(["Warning", "at that click: {counts_text(warning.coverage)}"])
   }
 
   volts = volts_text(tuning.drive, amplifier)
   rows + [["Voltage", "{volts} V at {test_hertz} Hz (it has {amplifier.volts} V)"]]
-}
-
-pub proof fn one_current_has_one_click(hall: Hall, layout: Layout, at: Size, clicks: Clicks) {
-  require hall.has_one_current, at < hall.seatings.size
-
-  claim if assess(hall, layout) returns some(design)
-      and design.suits(hall.amplifier)
-      and design.printed_amps(hall) returns currents {
-    nearest_click(clicks, hall.amplifier, design.tunings[at].drive, currents[at])
-      == nearest_click(clicks, hall.amplifier, design.tunings[0].drive, currents[0])
-  }
 }
 
 fn coverage_rows(coverage: Coverage) -> List<List<Text>> {
@@ -93,27 +76,19 @@ fn coverage_rows(coverage: Coverage) -> List<List<Text>> {
   ]
 }
 
-fn headline(hall: Hall, design: Design, currents: [Text]) -> Text {
-  require design.suits(hall.amplifier), design.tunings.size == hall.seatings.size
-  proved require currents == design.printed_amps(hall)
-
+fn wire_row(hall: Hall, design: Design) -> List<Text> {
   var wire = "{length_text(design.wire_length)} of {hall.wire.cross_section} mm2 copper"
   if hall.wire.lead > 0 {
     wire += ", including both wires of the {meters(hall.wire.lead)} m lead"
   }
 
-  // A seating with no name has no block of its own, so its figures go here.
-  var rows: List<List<Text>> = [["Turns", "{design.turns}"]]
-  if hall.seatings[0].name is none {
-    warning = warning_for(hall, design, 0, currents[0])
-    rows += drive_rows(hall, design.tunings[0], currents[0], warning)
-    rows.push(["Wire", wire])
-    rows += coverage_rows(design.tunings[0].coverage)
-  } else {
-    rows += [["Wire", wire], ["Seats", "{counts_text(design.total)} in all"]]
-  }
+  ["Wire", wire]
+}
 
-  "Most even layout: {design.layout.shape.title}\n" + columns(rows)
+// The shape and the turns, and then the other rows.
+fn headline(design: Design, rows: [List<Text>]) -> Text {
+  turns: List<List<Text>> = [["Turns", "{design.turns}"]]
+  "Most even layout: {design.layout.shape.title}\n" + columns(turns + rows)
 }
 
 fn directions(design: Design) -> Text {
@@ -199,56 +174,39 @@ fn near_miss(design: Design) -> Text {
     + "it needs {need_text(drive.amps)} A and {need_text(drive.volts)} V.\n"
 }
 
-// The block, the map and the lists for the seating at position `at`, whose current is `amps`.
-fn seating_sections(
+fn map_and_lists(
   hall: Hall,
   design: Design,
-  at: Size,
-  amps: Str,
+  briefing: Briefing,
   lists_all_seats: Bool,
 ) -> List<Text> {
-  require design.suits(hall.amplifier), at < design.tunings.size == hall.seatings.size
-  proved require amps == design.printed_amps(hall)[at]
-
   // A weak seat always brings a list, which is made from readings that include every weak one.
-  claim if design.is_consistent(hall) and design.tunings[at].coverage.weak > 0 {
+  claim if any reading in briefing.readings { reading.level < -30 } {
     any seat_list(_, listed) returned _ {
-      every reading in design.readings(hall, at, amps) {
+      every reading in briefing.readings {
         if reading.level < -30 { listed.has(reading) }
       }
     }
   }
 
-  // Every seat that's weak at the click is listed as weak, in one list or the other.
-  claim if design.is_consistent(hall)
-      and hall.amplifier.clicks is some(clicks)
-      and nearest_click(clicks, hall.amplifier, design.tunings[at].drive, amps) is some(click) {
-    every reading in design.readings_at(hall, at, amps_at(click, clicks, hall.amplifier)) {
-      if reading.level < -30 {
-        any seat_list(_, listed) returned _ {
-          any row in listed { row.seat == reading.seat and row.level < -30 }
-        }
+  // A seat that's weak at the click is listed as weak, in one list or the other.
+  claim every seat: Seat {
+    if briefing.calls_weak(seat) {
+      any seat_list(_, listed) returned _ {
+        any row in listed { row.seat == seat and row.level < -30 }
       }
     }
   }
 
-  tuning = design.tunings[at]
-  warning = warning_for(hall, design, at, amps)
-  var sections = List<Text>()
-  if hall.seatings[at].name is some(name) {
-    rows = drive_rows(hall, tuning, amps, warning) + coverage_rows(tuning.coverage)
-    sections.push("Seating: {name}\n" + columns(rows))
-  }
-
-  readings = design.readings(hall, at, amps)
-  sections.push(floor_map.draw(hall, design.layout.circuit, readings))
+  readings = briefing.readings
+  var sections: List<Text> = [floor_map.draw(hall, design.layout.circuit, readings)]
   if lists_all_seats {
     sections.push(seat_list("All seats", readings))
-  } else if tuning.coverage.good < readings.size {
+  } else if readings.any(reading => verdict(reading.level) != :good) {
     sections.push(seat_list("Seats that aren't good", troubled(readings)))
   }
 
-  if warning is some(Warning { click, changed, .. }) {
+  if briefing.warning is some(Warning { click, changed, .. }) {
     weakest_first = changed.sorted_by(reading => reading.level)
     sections.push(seat_list("Seats that change at click {click}", weakest_first))
   }
@@ -256,17 +214,63 @@ fn seating_sections(
   sections
 }
 
+// For a file without `seatings`. The figures of its one seating go in the headline.
+fn plain_opening(hall: Hall, design: Design, briefing: Briefing) -> List<Text> {
+  rows = drive_rows(hall.amplifier, briefing)
+    + [wire_row(hall, design)]
+    + coverage_rows(briefing.tuning.coverage)
+  [headline(design, rows), directions(design)]
+}
+
+// For a file with `seatings`, each of which then has a block for its figures.
+fn shared_opening(hall: Hall, design: Design) -> List<Text> {
+  rows: List<List<Text>> = [wire_row(hall, design), ["Seats", "{counts_text(design.total)} in all"]]
+  [headline(design, rows), directions(design)]
+}
+
+fn seating_block(name: Str, amplifier: Amplifier, briefing: Briefing) -> Text {
+  rows = drive_rows(amplifier, briefing) + coverage_rows(briefing.tuning.coverage)
+  "Seating: {name}\n" + columns(rows)
+}
+
 fn design_sections(hall: Hall, design: Design, lists_all_seats: Bool) -> List<Text> {
   // No seating is left out, and each is described for this hall and design.
-  claim every position in 0..hall.seatings.size { seating_sections(at: position) called }
-  claim before seating_sections(described_hall, described, _, _, _) {
-    identical(described_hall, hall) and identical(described, design)
+  claim every position in 0..hall.seatings.size {
+    any brief(_, _, given, _) returned made {
+      given == position
+        and any map_and_lists(_, _, listed, _) returned _ { identical(listed, made) }
+    }
+  }
+
+  claim before brief(briefed_hall, briefed, _, _) {
+    identical(briefed_hall, hall) and identical(briefed, design)
+  }
+
+  claim before map_and_lists(drawn_hall, drawn, listed, _) {
+    identical(drawn_hall, hall)
+      and identical(drawn, design)
+      and last brief returned made
+      and identical(made, listed)
+  }
+
+  // The figures above a seating's map are from the same briefing.
+  claim before drive_rows(amplifier, described) {
+    identical(amplifier, hall.amplifier) and last brief returned made and identical(made, described)
   }
 
   currents = design.printed_amps(hall)
-  var sections: List<Text> = [headline(hall, design, currents), directions(design)]
-  for at in 0..hall.seatings.size {
-    sections += seating_sections(hall, design, at, currents[at], lists_all_seats)
+  var sections = List<Text>()
+  for at, seating in hall.seatings {
+    // There can be millions of readings, so only one seating's are held at a time.
+    briefing = brief(hall, design, at, currents[at])
+    if seating.name is some(name) {
+      if at == 0 { sections += shared_opening(hall, design) }
+      sections.push(seating_block(name, hall.amplifier, briefing))
+    } else {
+      sections += plain_opening(hall, design, briefing)
+    }
+
+    sections += map_and_lists(hall, design, briefing, lists_all_seats)
   }
 
   sections
