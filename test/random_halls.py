@@ -3,19 +3,15 @@
 import json
 import math
 import multiprocessing
-import os
 import random
 import re
-import subprocess
 from decimal import Decimal
 
-from model import (assess, field, impedances, in_meters, in_millimeters, is_permitted, layouts,
-                   level_of, seats_in, verdict_of)
-
-SHAPES = ("perimeter", "figure-eight")
-NO_CIRCUIT = "No layout: the routes make no closed circuit that avoids the forbidden areas."
-NO_DRIVE = "No layout: the amplifier can't drive any of those that were compared."
-TOO_CLOSE = "  The wire passes closer to # than the map can show. Follow the listed points."
+from halls import millimeter_hall, whole_meter_hall
+from model import (assess, field, impedances, in_millimeters, is_permitted, layouts, level_of,
+                   seats_in, verdict_of)
+from reports import (NO_CIRCUIT, NO_DRIVE, SHAPES, TOO_CLOSE, counts_text, figure, level_text,
+                     place_text, run_program, seat_rows, spread_text, table_text, wire_of)
 
 # Each kind of hall has to reach each outcome this often, or the checks would show little.
 FEWEST_HALLS = {
@@ -27,63 +23,6 @@ FEWEST_HALLS = {
     NO_DRIVE: 30,
     NO_CIRCUIT: 10,
 }
-
-
-def whole_meter_hall(rng):
-    width, length = rng.randint(6, 30), rng.randint(6, 20)
-    xs = {0, width, *rng.sample(range(width), 2)}
-    ys = {0, length, *rng.sample(range(length), 2)}
-    routes = [[[x, rng.choice([0, 0, *ys - {length}])], [x, length]] for x in xs]
-    routes += [[[width, y], [rng.choice([0, 0, *xs - {width}]), y]] for y in ys]
-    corners = [(rng.randrange(width), rng.randrange(length)) for _ in range(rng.randint(0, 3))]
-    places = {(rng.randint(0, 10 * width) / 10, rng.randint(0, 10 * length) / 10)
-              for _ in range(rng.randint(1, 40))}
-    return {
-        "room": {"width": width, "length": length},
-        "amplifier": {"amps": rng.choice([1, 3, 8]), "volts": rng.choice([4, 12, 40])},
-        "wire": {"mm2": rng.choice([0.75, 2.5]), "max_turns": 4, "lead": rng.choice([0, 15])},
-        "routes": routes,
-        "forbidden": [{"from": [x, y], "to": [x + 1, y + 1]} for x, y in corners],
-        "seats": [{"name": f"s{index}", "at": at, "height": rng.choice([1.2, 1.7])}
-                  for index, at in enumerate(sorted(places))],
-    }
-
-
-def pieces(rng, end):
-    """Covers 0 to `end`, or nearly, with stretches that touch, overlap or miss by a millimeter."""
-    cut = rng.randint(600, end - 600)
-    start, gap = rng.choice([0] * 11 + [1]), rng.choice([0, 0, 0, 0, -1, -500, -500, 1])
-    return [[start, cut], [end, cut + gap]]
-
-
-def near(rng, lines):
-    """A stretch that begins on one of the lines, or a millimeter to either side of it."""
-    edge = rng.choice(lines) + rng.choice([-1, 0, 1])
-    return [min(max(at, 0), lines[-1]) for at in (edge, edge + rng.choice([-900, 0, 900]))]
-
-
-def millimeter_hall(rng):
-    """Nothing in it is a round number, and a millimeter often decides where the wire may go."""
-    width, length = rng.randint(3000, 30_000), rng.randint(3000, 20_000)
-    xs, ys = (sorted({0, side, *rng.sample(range(side), 2)}) for side in (width, length))
-    routes = [[in_meters(x, y) for y in piece] for x in xs for piece in pieces(rng, length)]
-    routes += [[in_meters(x, y) for x in piece] for y in ys for piece in pieces(rng, width)]
-    rng.shuffle(routes)
-    areas = [zip(near(rng, xs), near(rng, ys)) for _ in range(rng.choice([0, 1, 2, 3, 12]))]
-    places = {(rng.randint(0, width), rng.randint(0, length)) for _ in range(rng.randint(1, 40))}
-    amps, volts, max_turns = rng.choice([(9, 12, 1), (4, 30, 10), (4, 30, 10), (0.05, 1000, 300)])
-    return {
-        "room": {"width": width / 1000, "length": length / 1000},
-        "amplifier": {"amps": round(amps * rng.uniform(0.1, 1), 4),
-                      "volts": round(volts * rng.uniform(0.1, 1), 3)},
-        "wire": {"mm2": rng.choice([0.5, 1.31, 4]), "max_turns": max_turns,
-                 "lead": rng.choice([0, rng.randint(1, 80_000) / 1000])},
-        "routes": routes,
-        "forbidden": [{"from": in_meters(*a), "to": in_meters(*b)} for a, b in areas],
-        "seats": [{"name": f"s{index}", "at": in_meters(*at),
-                   "height": rng.randint(900, 1900) / 1000}
-                  for index, at in enumerate(sorted(places))],
-    }
 
 
 def rounding_of(figure):
@@ -102,32 +41,10 @@ def current_text(design, amplifier, drive):
             return f"{shown:.{places}f} A"
 
 
-def level_text(level):
-    return "no signal" if level < -600 else f"{level / 10:+} dB" if level else "0.0 dB"
-
-
-def counts_text(verdicts):
-    return ", ".join(f"{verdicts.count(name)} {name}" for name in ("weak", "good", "too strong"))
-
-
-def place_text(seat):
-    return "({:g}, {:g})".format(*seat["at"])
-
-
-def table_text(rows):
-    widths = [max(map(len, column)) for column in zip(*rows)]
-    return "".join(f"  {'  '.join(map(str.ljust, row, widths)).rstrip()}\n" for row in rows)
-
-
 def check_path(hall, runs):
     assert runs[0][0] == runs[-1][1], "the circuit isn't closed"
     for a, b in runs:
         assert (a[0] == b[0]) != (a[1] == b[1]) and is_permitted(hall, a, b), (a, b)
-
-
-def seat_rows(report):
-    """Each listed seat's name, x, y, level and verdict."""
-    return re.findall(r"^  (s\d+) +\((\S+), (\S+)\) +(no signal|\S+ dB) +(.*)$", report, re.M)
 
 
 def check_forbidden(hall, runs, rows, notes):
@@ -187,12 +104,9 @@ def check_seats(hall, runs, amps, turns, report):
 
 
 def check_layout(hall, report, most_even):
-    turns, amps, volts, wire = (re.search(rf"^  {name} +(\S+)", report, re.M)[1]
-                                for name in ("Turns", "Current", "Voltage", "Wire"))
-    turns, amps, volts = int(turns), float(amps), float(volts)
-    directions = report.split("\n\n")[1]
-    points = [in_millimeters(*point) for point in re.findall(r"\((\S+), (\S+)\)", directions)]
-    runs = list(zip(points, points[1:]))
+    runs, turns = wire_of(report)
+    amps, volts = float(figure("Current", report)), float(figure("Voltage", report))
+    wire = figure("Wire", report)
     check_path(hall, runs)
     check_seats(hall, runs, amps, turns, report)
     assert 1 <= turns <= hall["wire"]["max_turns"]
@@ -216,10 +130,6 @@ def check_layout(hall, report, most_even):
     assert f"Spread   {spread_text(design)} from" in report
     for printed, exact in zip((amps, volts), (drive.amps, drive.volts)):
         assert abs(printed - exact) <= rounding_of(printed)
-
-
-def spread_text(design):
-    return "over 60 dB" if design.spread > 600 else f"{design.spread / 10} dB"
 
 
 def most_even_of(designs):
@@ -310,11 +220,6 @@ def check(hall, report, by_shape):
         check_comparison(hall, report, shape, by_shape[shape])
     check_turned_down(hall, report, by_shape, ours)
     check_advice(report, designs, ours)
-
-
-def run_program(hall, *options):
-    return subprocess.run([os.environ["PROGRAM"], *options], input=json.dumps(hall),
-                          capture_output=True, text=True)
 
 
 def run_and_check(hall, by_shape):

@@ -7,11 +7,10 @@ import random
 import re
 from fractions import Fraction
 
-from model import (click_currents, field, impedances, in_millimeters, level_of, nearest_clicks,
-                   seats_in, verdict_of)
-from random_halls import (counts_text, level_text, millimeter_hall, place_text, run_program,
-                          seat_rows, table_text, whole_meter_hall)
-from random_seatings import seated_hall
+from halls import millimeter_hall, seated_hall, whole_meter_hall
+from model import click_currents, field, impedances, level_of, nearest_clicks, verdict_of
+from reports import (blocks_of, counts_text, level_text, place_text, run_program, seat_rows,
+                     table_text, wire_of)
 
 NO_CLICK = "none: even the lowest click needs too much voltage"
 CURRENT = r"^  Current  (\S+) A"
@@ -28,13 +27,6 @@ FEWEST_WAYS = {
     "weak to good": 20,
     "too strong to good": 20,
 }
-
-
-def wire_of(report):
-    """The printed runs and turns."""
-    heading, directions = report.split("\n\n")[:2]
-    points = [in_millimeters(*point) for point in re.findall(r"\((\S+), (\S+)\)", directions)]
-    return list(zip(points, points[1:])), int(re.search(r"Turns +(\d+)", heading)[1])
 
 
 def ohms_of(hall, report):
@@ -57,14 +49,6 @@ def expected_click(amplifier, printed, ohms):
     click, *tied = nearest_clicks(fitting, printed)
     return click, ("too much voltage" if click != nearest_clicks(currents, printed)[0]
                    else "tie" if tied else "nearest")
-
-
-def blocks_of(hall, report):
-    """Each seating's seats, and its part of the report, from its figures to its last list."""
-    if report.startswith("No layout"):
-        return []
-    top, *blocks = re.split(r"^(?=Seating: )", report.split("The best of each")[0], flags=re.M)
-    return zip(seats_in(hall), blocks, strict=True) if blocks else [(hall["seats"], top)]
 
 
 def expected_block(hall, seats, block, report):

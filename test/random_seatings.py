@@ -3,15 +3,14 @@
 import json
 import math
 import multiprocessing
-import random
 import re
 from decimal import Decimal
 
-from model import assess_seatings, in_millimeters, layouts, seats_in
-from random_halls import (NO_CIRCUIT, NO_DRIVE, SHAPES, check_advice, check_path, check_seats,
-                          check_turned_down, check_usual_report, counts_text, current_text,
-                          drivable, millimeter_hall, most_even_of, rounding_of, run_program,
-                          spread_text, whole_meter_hall)
+from halls import seated_hall
+from model import assess_seatings, layouts, seats_in
+from random_halls import (check_advice, check_path, check_seats, check_turned_down,
+                          check_usual_report, current_text, drivable, most_even_of, rounding_of)
+from reports import NO_CIRCUIT, NO_DRIVE, SHAPES, counts_text, run_program, spread_text, wire_of
 
 # With and without --one-current, this many halls have to reach each outcome.
 FEWEST_HALLS = {
@@ -22,24 +21,6 @@ FEWEST_HALLS = {
     "Reduced": 10,
     NO_DRIVE: 10,
 }
-
-
-def seated_hall(seed):
-    """Deals a random hall's seats out among seatings, which may have places in common."""
-    rng = random.Random(seed)
-    hall = rng.choice([whole_meter_hall, millimeter_hall])(rng)
-    hall["wire"]["max_turns"] = min(hall["wire"]["max_turns"], 10)  # The model tries every step.
-    hall["amplifier"]["amps"] = max(hall["amplifier"]["amps"], 1)
-    seats = hall.pop("seats")
-    shared = seats[:min(rng.choice([0, 0, 1, 3]), len(seats) - 1)]
-    others = seats[len(shared):]
-    if shared or rng.random() < 0.5:
-        hall["seats"] = shared
-    hall["seatings"] = [
-        {"name": f"Use {index}",
-         "seats": rng.sample(others, rng.randint(0 if shared else 1, min(len(others), 8)))}
-        for index in range(rng.choice([1, 2, 2, 3, 3, 4, 12]))]
-    return hall
 
 
 def currents_of(wiring, amplifier):
@@ -55,9 +36,8 @@ def is_voltage_of(drive, amplifier, text):
 def check_layout(hall, report, most_even, one_current):
     amplifier = hall["amplifier"]
     top, *blocks = report.split("\n\nThe best of each shape")[0].split("\n\nSeating: ")
-    heading, directions = top.split("\n\n")
-    points = [in_millimeters(*point) for point in re.findall(r"\((\S+), (\S+)\)", directions)]
-    runs = list(zip(points, points[1:]))
+    heading, _ = top.split("\n\n")
+    runs, _ = wire_of(report)
     check_path(hall, runs)
 
     wiring = assess_seatings(hall, runs, one_current)
