@@ -1,4 +1,4 @@
-"""A slow, plain model of a hearing loop, for random_halls.py. It shares no code with the program.
+"""A slow, plain model of a hearing loop, for the random tests. It shares no code with the program.
 
 A hall is as its JSON file has it. A run is a straight piece of wire: two points, in millimeters.
 """
@@ -152,11 +152,9 @@ class Design:
     fields: list  # at each seat, for one ampere in one turn
     length: float  # of one turn, in millimeters
 
+    @functools.lru_cache(maxsize=10_000)
     def verdicts(self, ampere_turns):
         return [verdict_of(level_of(each * ampere_turns)) for each in self.fields]
-
-    def unevenness(self):
-        return -self.good, self.spread
 
     def ampere_turns(self, steps):
         return 10 ** ((self.gain - steps) / 200)
@@ -169,8 +167,11 @@ class Design:
     def allowed_steps(self):
         """Turns the current down, a step at a time, until that costs a good seat."""
         full = self.verdicts(self.ampere_turns(0))
-        return range(next(steps for steps in itertools.count()
-                          if ("good", "weak") in zip(full, self.verdicts(self.ampere_turns(steps)))))
+        good = [each for each, verdict in zip(self.fields, full) if verdict == "good"]
+        for steps in itertools.count():
+            ampere_turns = self.ampere_turns(steps)
+            if any(verdict_of(level_of(each * ampere_turns)) == "weak" for each in good):
+                return range(steps)
 
     def drive_for(self, amplifier):
         """The one with the fewest steps, and then the fewest turns. None if it's rejected."""
@@ -190,9 +191,6 @@ class Design:
         reach = turns * min(amplifier["amps"], amplifier["volts"] / self.ohms[turns])
         return max(math.ceil(self.gain - 200 * math.log10(reach)), 0)
 
-    def turned_down(self, amplifier):
-        return Wiring([self], [self]).turned_down(amplifier)
-
 
 def assess(hall, runs):
     """Tries each seat as the weakest good one. None if no seat has any field."""
@@ -211,7 +209,7 @@ def assess(hall, runs):
 
 @dataclass(eq=False)
 class Wiring:
-    """One layout, for several seatings."""
+    """One layout, for all of a hall's seatings."""
     seatings: list  # each as a Design of its own
     deciders: list  # for each seating, the Design whose seats decide its current
 
@@ -233,6 +231,11 @@ class Wiring:
     def drive(self, steps, turns):
         """For the largest current."""
         return max(self.deciders, key=lambda decider: decider.gain).drive(steps, turns)
+
+    def lowest_drive(self, turns):
+        """For the largest current, once each is reduced as far as it may be."""
+        return max((each.drive(each.allowed_steps[-1], turns) for each in self.deciders),
+                   key=lambda drive: drive.amps)
 
     def drive_for(self, amplifier):
         """Each seating's drive, or None if no number of turns will do."""
@@ -260,8 +263,18 @@ class Wiring:
         return (-good, self.spread, turns * self.seatings[0].length), verdicts
 
 
+class PlainWiring(Wiring):
+    """For a hall without `seatings`, which may allow too many turns to try each at every step."""
+
+    def drive_for(self, amplifier):
+        drive = self.seatings[0].drive_for(amplifier)
+        return drive and [drive]
+
+
 def seats_in(hall):
     """Each seating's seats, with the shared ones first."""
+    if "seatings" not in hall:
+        return [hall["seats"]]
     return [hall.get("seats", []) + seating["seats"] for seating in hall["seatings"]]
 
 
@@ -270,6 +283,8 @@ def assess_seatings(hall, runs, one_current):
     seatings = [assess({**hall, "seats": seats}, runs) for seats in seats_in(hall)]
     if not all(seatings):
         return None
+    if "seatings" not in hall:
+        return PlainWiring(seatings, seatings)
     if one_current:
         together = assess({**hall, "seats": sum(seats_in(hall), [])}, runs)
         return Wiring(seatings, [together] * len(seatings))

@@ -34,7 +34,7 @@ def blocks_of(hall, report):
     if report.startswith("No layout"):
         return []
     top, *blocks = re.split(r"^(?=Seating: )", report.split("The best of each")[0], flags=re.M)
-    return zip(seats_in(hall), blocks, strict=True) if blocks else [(hall["seats"], top)]
+    return list(zip(seats_in(hall), blocks if "seatings" in hall else [top], strict=True))
 
 
 def seat_rows(report):
