@@ -11,7 +11,7 @@
 5. No layout that was compared, and that our amplifier can drive, is more even than the one we get.
 6. The level and the verdict given for a seat are what the printed wire and turns, and its
    seating's printed current, make there.
-7. Turning the current down never costs us a good seat, and never leaves us over either rating.
+7. Reducing the current never costs us a good seat, and never leaves us over either rating.
 8. A layout that makes a field in every seating is never rejected if, with some allowed number of
    turns, our amplifier can drive each seating at some step with all of its good seats still good.
 9. Without `--one-current`, no seating gets fewer good seats than any other current, in steps of
@@ -45,7 +45,7 @@
   overstates the voltage for several of them.
 - A seating's full current puts 400 mA/m midway between its weakest and its strongest good seat. If
   two currents serve equally many seats, the smaller is used.
-- For a given number of turns, each seating is lowered by the fewest steps of 0.1 dB that fit both
+- For a given number of turns, each seating is reduced by the fewest steps of 0.1 dB that fit both
   ratings. That number will do if every seat that's good at the full current stays good. A layout
   gets the one whose largest reduction is least, and then the fewest. If none will do, the layout is
   rejected.
@@ -54,7 +54,7 @@
   good seat.
 - A reduced layout is ranked like any other, and isn't counted as rejected. Its current, voltage and
   levels are the reduced ones, in the table too. Only the heading, or the block of each seating
-  that's lowered, says "Reduced", and by how much.
+  that's reduced, says "Reduced", and by how much.
 - Levels are rounded to 0.1 dB before they're judged, so -3.0 dB and +3.0 dB are good. One below
   -60 dB prints as "no signal".
 - Rule 6 is about a seating's own map and list. The seats that change at a click are given for that

@@ -1,4 +1,12 @@
 // Whether the amplifier can drive a layout, and with how many turns.
+//
+// Three functions pick turns, since they start from different things:
+// - `least_reduced_turns` has currents that may each go down a few steps. It gives a layout its
+//   turns, or none, and that's what rejects a layout.
+// - `closest_turns` has one current that stays as it is, and always has an answer. It gives the
+//   turns for advice on a rejected layout, at its full current or once it's turned down.
+// - `strongest_turns` has no current at all. It finds how far a layout has to be turned down,
+//   without trying what may be thousands of steps with every number of turns.
 import ./impedance { Load, Turns, Wire }
 
 pub type Rating = F64 where 0.001 <= it <= 1000.0
@@ -29,27 +37,24 @@ pub fn drive_with(wire: Wire, load: Load, ampere_turns: F64, turns: Turns) -> Dr
   Drive { turns, amps, volts: amps * wire.impedance(load, turns) }
 }
 
-// Returns the drive with the fewest turns that the amplifier can supply. If there's none, returns
-// the one that comes closest, to show what a larger amplifier would need.
-pub fn Amplifier.best_drive(self, wire: Wire, load: Load, ampere_turns: F64) -> Drive {
-  claim result.turns <= wire.max_turns
-  claim identical(result, drive_with(wire, load, ampere_turns, result.turns))
-
-  // A layout is only rejected if no number of turns would do.
+// Returns the fewest turns with which the amplifier can supply these ampere-turns. If there are
+// none, returns those that overload it least, to show what a larger amplifier would need.
+pub fn Amplifier.closest_turns(self, wire: Wire, load: Load, ampere_turns: F64) -> Turns {
+  claim result <= wire.max_turns
   claim every turns in 1..=wire.max_turns {
     if @can_supply(drive_with(wire, load, ampere_turns, turns)) {
-      @can_supply(result) and result.turns <= turns
+      @can_supply(drive_with(wire, load, ampere_turns, result)) and result <= turns
     }
   }
 
   var closest = drive_with(wire, load, ampere_turns, 1)
   for turns in 1..=wire.max_turns {
     drive = drive_with(wire, load, ampere_turns, turns)
-    if @can_supply(drive) { return drive }
+    if @can_supply(drive) { return turns }
     if @overload(drive) < @overload(closest) { closest = drive }
   }
 
-  closest
+  closest.turns
 }
 
 // Returns the fewest steps down at which it can supply a current, with this many turns.
@@ -113,7 +118,7 @@ pub fn Amplifier.largest_reduction(
 
 // Returns the one number of turns for several currents: the one whose largest reduction is least,
 // and then the fewest. Returns none if no number lets it supply them all.
-pub fn Amplifier.best_turns(self, wire: Wire, load: Load, currents: [Needs]) -> Turns? {
+pub fn Amplifier.least_reduced_turns(self, wire: Wire, load: Load, currents: [Needs]) -> Turns? {
   claim if result is some(best) { best <= wire.max_turns }
   claim every turns in 1..=wire.max_turns {
     if @largest_reduction(wire, load, currents, turns) is some(largest) {

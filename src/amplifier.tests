@@ -9,31 +9,35 @@ test "a layout may use all of both ratings, and no more" {
   expect not amplifier.can_supply(Drive { turns: 1, amps: 4.0, volts: F64.nan() })
 }
 
+fn Amplifier.closest_drive(self, loop_wire: Wire, load: Load, ampere_turns: F64) -> Drive {
+  drive_with(loop_wire, load, ampere_turns, @closest_turns(loop_wire, load, ampere_turns))
+}
+
 test "turns are added until the current is small enough" {
-  expect Amplifier { amps: 4.0, volts: 20.0 }.best_drive(wire, one_ohm, 9.0)
+  expect Amplifier { amps: 4.0, volts: 20.0 }.closest_drive(wire, one_ohm, 9.0)
     == Drive { turns: 3, amps: 3.0, volts: 9.0 }
 }
 
 test "with a long lead, another turn can lower the voltage" {
   long_lead = Wire { ..wire, lead: 100_000 }
-  expect Amplifier { amps: 10.0, volts: 12.0 }.best_drive(long_lead, one_ohm, 5.0).turns == 2
+  expect Amplifier { amps: 10.0, volts: 12.0 }.closest_turns(long_lead, one_ohm, 5.0) == 2
 }
 
 test "when the turns that cure the current need too much voltage, the closest miss is given" {
   amplifier = Amplifier { amps: 4.0, volts: 20.0 }
-  drive = amplifier.best_drive(wire, Load { resistance: 1.0, inductance: 100e-6 }, 9.0)
+  drive = amplifier.closest_drive(wire, Load { resistance: 1.0, inductance: 100e-6 }, 9.0)
   expect drive.turns == 2 and not amplifier.can_supply(drive)
 }
 
 test "no more turns are used than the wire allows" {
   amplifier = Amplifier { amps: 4.0, volts: 20.0 }
-  drive = amplifier.best_drive(Wire { ..wire, max_turns: 2 }, one_ohm, 9.0)
+  drive = amplifier.closest_drive(Wire { ..wire, max_turns: 2 }, one_ohm, 9.0)
   expect drive.turns == 2 and not amplifier.can_supply(drive)
 }
 
 // The turns that several currents get, and how many steps each goes down.
 fn fit(amplifier: Amplifier, load: Load, currents: [Needs]) -> (Int, List<Size>)? {
-  turns = try amplifier.best_turns(wire, load, currents)
+  turns = try amplifier.least_reduced_turns(wire, load, currents)
   (turns, currents.filter_map(needs => amplifier.fewest_steps(wire, load, needs, turns)))
 }
 

@@ -117,7 +117,7 @@ fn run_chairs(amps: F64, volts: F64) -> CommandResult {
   run_room(9, amps, volts, chairs)
 }
 
-test "the current is turned down to suit the amplifier" with scenarios {
+test "the current is reduced to suit the amplifier" with scenarios {
   with_tool(() => {
     outcome = run_chairs(4.0, 3.7)
     expect outcome.exit_code == 0
@@ -148,7 +148,7 @@ test "fewer steps down come before fewer turns" with scenarios {
   })
 }
 
-test "the current goes down until a good seat is at -3.0 dB, and no further" with scenarios {
+test "the current is reduced until a good seat is at -3.0 dB, and no further" with scenarios {
   with_tool(() => {
     lowest = run_chairs(3.43, 3.7).stdout
     expect lowest.contains("3.43 A (the amplifier has 3.43 A)\n  Reduced  by 1.7 dB")
@@ -170,7 +170,7 @@ test "the current goes down until a good seat is at -3.0 dB, and no further" wit
   })
 }
 
-test "a seat that's weak anyway doesn't stop the current from going down" with scenarios {
+test "a seat that's weak anyway doesn't stop the current from being reduced" with scenarios {
   with_tool(() => {
     printed = run_changed(`"amps": 5, "volts": 14`, `"amps": 4.5, "volts": 10`).stdout
     expect printed.contains("Reduced  by 0.5 dB")
@@ -250,7 +250,7 @@ fn check_case(name: Str, options: Str = "", exit_code: u8 = 0) {
   })
 }
 
-test "only the seating that needs it is turned down" with scenarios { check_case("one_reduced") }
+test "only the seating that needs it is reduced" with scenarios { check_case("one_reduced") }
 
 test "the most good seats in all win, even if some dancers are weak" with scenarios {
   check_case("weak_dancers")

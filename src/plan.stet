@@ -60,10 +60,10 @@ fn summarize(hall: Hall, shape: Shape, layouts: [Layout], designs: [Design]) -> 
   Summary { shape, compared, rejected: compared - accepted, best: choose(of_shape, hall.amplifier) }
 }
 
-fn out_of_reach(designs: [Design], chosen: Design?) -> Design? {
-  claim if result is some(missed) {
-    (any design in designs { identical(design, missed) })
-      and not (chosen is some(ours) and is_as_even(ours.total, missed.total))
+fn best_out_of_reach(designs: [Design], chosen: Design?) -> Design? {
+  claim if result is some(out_of_reach) {
+    (any design in designs { identical(design, out_of_reach) })
+      and not (chosen is some(ours) and is_as_even(ours.total, out_of_reach.total))
   }
 
   claim every design in designs {
@@ -76,27 +76,27 @@ fn out_of_reach(designs: [Design], chosen: Design?) -> Design? {
 }
 
 // Returns the design turned down, if it then has more good seats than the chosen one.
-fn contender(hall: Hall, design: Design, chosen_good: Size) -> Design? {
-  claim if result is some(lowered) {
-    identical(lowered, design.turned_down(hall))
-      and lowered.total.good > chosen_good
+fn turned_down_if_better(hall: Hall, design: Design, chosen_good: Size) -> Design? {
+  claim if result is some(turned_down) {
+    identical(turned_down, design.turned_down(hall))
+      and turned_down.total.good > chosen_good
       and design.total.good > chosen_good
   }
 
   claim if assess(hall, design.layout) returns some(assessed)
       and identical(assessed, design)
-      and design.turned_down(hall) returns lowered
-      and lowered.total.good > chosen_good {
+      and design.turned_down(hall) returns turned_down
+      and turned_down.total.good > chosen_good {
     result is not none
   }
 
   // Turning down never adds good seats, so most designs needn't be tried.
   if design.total.good <= chosen_good { return none }
-  lowered = design.turned_down(hall)
-  if lowered.total.good > chosen_good { lowered } else { none }
+  turned_down = design.turned_down(hall)
+  if turned_down.total.good > chosen_good { turned_down } else { none }
 }
 
-// A design with more good seats than the chosen one was rejected, so only those can contend.
+// A design with more good seats than the chosen one was rejected, so only those are turned down.
 fn best_turned_down(hall: Hall, designs: [Design], chosen_good: Size) -> Design? {
   claim if result is some(best) { best.is_within(hall.amplifier) and best.is_consistent(hall) }
   claim if result is some(best) {
@@ -108,14 +108,14 @@ fn best_turned_down(hall: Hall, designs: [Design], chosen_good: Size) -> Design?
   claim every design in designs {
     if assess(hall, design.layout) returns some(assessed)
         and identical(assessed, design)
-        and design.turned_down(hall) returns lowered
-        and lowered.total.good > chosen_good {
-      result is some(best) and is_as_good(best, lowered)
+        and design.turned_down(hall) returns turned_down
+        and turned_down.total.good > chosen_good {
+      result is some(best) and is_as_good(best, turned_down)
     }
   }
 
-  contenders = parallel.map(designs, design => contender(hall, design, chosen_good))
-  choose(contenders.filter_map(design => design), hall.amplifier)
+  turned_down = parallel.map(designs, design => turned_down_if_better(hall, design, chosen_good))
+  choose(turned_down.filter_map(design => design), hall.amplifier)
 }
 
 spec fn compared_layouts(hall: Hall, max_steps: Size) -> [Layout] {
@@ -196,39 +196,39 @@ pub fn lay_out(hall: Hall, max_steps: Size) -> Plan {
   }
 
   // We're only sent for a larger amplifier if ours won't do, and the result would be more even.
-  claim if result.out_of_reach is some(missed) {
-    missed.is_consistent(hall)
-      and not missed.is_within(hall.amplifier)
-      and not (result.chosen is some(chosen) and is_as_even(chosen.total, missed.total))
+  claim if result.out_of_reach is some(out_of_reach) {
+    out_of_reach.is_consistent(hall)
+      and not out_of_reach.is_within(hall.amplifier)
+      and not (result.chosen is some(chosen) and is_as_even(chosen.total, out_of_reach.total))
   }
 
   // And then we're told what the full currents need.
-  claim if result.out_of_reach is some(missed) {
-    every tuning in missed.tunings { tuning.reduction == 0 }
+  claim if result.out_of_reach is some(out_of_reach) {
+    every tuning in out_of_reach.tunings { tuning.reduction == 0 }
   }
 
   // What we're told that our amplifier could drive, turned down, fits both ratings in every
   // seating.
-  claim if result.turned_down is some(offer) {
-    offer.is_consistent(hall) and every tuning in offer.tunings {
+  claim if result.turned_down is some(turned_down) {
+    turned_down.is_consistent(hall) and every tuning in turned_down.tunings {
       tuning.drive.amps <= hall.amplifier.amps and tuning.drive.volts <= hall.amplifier.volts
     }
   }
 
   // It's a layout that was compared and rejected, and it serves more seats than we'd get otherwise.
-  claim if result.turned_down is some(offer) {
-    compared_layouts(hall, max_steps).has(offer.layout)
-      and assess(hall, offer.layout) is some(at_full)
+  claim if result.turned_down is some(turned_down) {
+    compared_layouts(hall, max_steps).has(turned_down.layout)
+      and assess(hall, turned_down.layout) is some(at_full)
       and not at_full.is_within(hall.amplifier)
-      and offer.total.good > (result.chosen?.total.good else 0)
+      and turned_down.total.good > (result.chosen?.total.good else 0)
   }
 
   // If turning a layout down would serve more seats, we hear of one that's at least as good.
   claim every layout in compared_layouts(hall, max_steps) {
     if assess(hall, layout) is some(design)
-        and design.turned_down(hall) returns lowered
-        and lowered.total.good > (result.chosen?.total.good else 0) {
-      result.turned_down is some(offer) and is_as_good(offer, lowered)
+        and design.turned_down(hall) returns turned_down
+        and turned_down.total.good > (result.chosen?.total.good else 0) {
+      result.turned_down is some(best) and is_as_good(best, turned_down)
     }
   }
 
@@ -254,7 +254,7 @@ pub fn lay_out(hall: Hall, max_steps: Size) -> Plan {
 
   Plan {
     chosen,
-    out_of_reach: out_of_reach(designs, chosen),
+    out_of_reach: best_out_of_reach(designs, chosen),
     turned_down: best_turned_down(hall, designs, chosen?.total.good else 0),
     summaries: Shape.all.map(shape => summarize(hall, shape, found.layouts, designs)),
     is_complete: found.is_complete,

@@ -47,10 +47,10 @@ test "a more even layout that needs too much voltage is rejected, and reported" 
   hall = Hall { ..two_sided_hall(), amplifier: Amplifier { amps: 10.0, volts: 5.2 } }
   plan = lay_out(hall, plenty)
   expect plan.chosen?.layout.shape == :perimeter
-  expect plan.out_of_reach is some(missed)
-    and missed.layout.shape == :figure_eight
-    and missed.largest_drive().volts > 6.75
-    and missed.tunings[0].reduction == 0
+  expect plan.out_of_reach is some(out_of_reach)
+    and out_of_reach.layout.shape == :figure_eight
+    and out_of_reach.largest_drive().volts > 6.75
+    and out_of_reach.tunings[0].reduction == 0
 }
 
 test "a more even layout wins, even if it's reduced and the other isn't" {

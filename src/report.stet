@@ -160,13 +160,13 @@ fn seats_given_up(hall: Hall, design: Design) -> List<List<Text>> {
   rows
 }
 
-fn compromise(hall: Hall, design: Design) -> Text {
+fn turned_down_text(hall: Hall, design: Design) -> Text {
   "Turned down, this amplifier could drive a {design.layout.shape.title} with "
     + "{design.total.good.with_noun("good seat", "good seats")}, giving up:\n"
     + columns(seats_given_up(hall, design))
 }
 
-fn near_miss(design: Design) -> Text {
+fn out_of_reach_text(design: Design) -> Text {
   (drive, total) = (design.largest_drive(), design.total)
   "A larger amplifier could drive a {design.layout.shape.title} with "
     + "{total.good.with_noun("good seat", "good seats")}\n"
@@ -285,11 +285,11 @@ pub fn write(hall: Hall, plan: Plan, lists_all_seats: Bool) -> Text {
   claim if plan.chosen is not none { design_sections called }
 
   // Likewise for what our amplifier could drive, turned down.
-  claim before compromise(_, described) {
-    plan.turned_down is some(offer) and identical(described, offer)
+  claim before turned_down_text(_, described) {
+    plan.turned_down is some(turned_down) and identical(described, turned_down)
   }
 
-  claim if plan.turned_down is not none { compromise called }
+  claim if plan.turned_down is not none { turned_down_text called }
 
   has_layouts = plan.summaries.any(summary => summary.compared > 0)
   var sections: List<Text> = if plan.chosen is some(design) {
@@ -301,8 +301,8 @@ pub fn write(hall: Hall, plan: Plan, lists_all_seats: Bool) -> Text {
   }
 
   if has_layouts { sections.push(comparison(hall, plan)) }
-  if plan.turned_down is some(design) { sections.push(compromise(hall, design)) }
-  if plan.out_of_reach is some(design) { sections.push(near_miss(design)) }
+  if plan.turned_down is some(design) { sections.push(turned_down_text(hall, design)) }
+  if plan.out_of_reach is some(design) { sections.push(out_of_reach_text(design)) }
   if not plan.is_complete {
     sections.push(
       "With so many routes, only the outermost layouts and those with the fewest bends\n"

@@ -1,4 +1,10 @@
 // The one number of turns that a circuit is laid with, and each seating's current.
+//
+// A current goes below the full one in two ways:
+// - `tune` *reduces* it to suit the amplifier, which never costs a good seat. If that's not enough,
+//   the layout is rejected.
+// - `turn_down` *turns down* a rejected layout as far as the ratings need, which may cost good
+//   seats. That's only ever given as advice.
 import ./amplifier { Drive, Needs, drive_with, is_within }
 import ./coverage {
   Coverage, Level, ampere_turns, best_gain, best_is_unbeaten, cover, gain_above, gain_limit,
@@ -12,7 +18,7 @@ pub data Tuning {
   gain: Int,
   coverage: Coverage,
   drive: Drive,
-  reduction: Size,  // how far this current is below the full one, in tenths of a decibel
+  reduction: Size,  // the steps of 0.1 dB below the full current, whether reduced or turned down
 }
 
 // The gain of a full current, and how many steps it can go down before that costs a good seat.
@@ -117,7 +123,7 @@ fn fit(hall: Hall, load: Load, spans: [Span]) -> Fit {
   }
 
   (amplifier, wire) = (hall.amplifier, hall.wire)
-  if amplifier.best_turns(wire, load, currents) is some(turns) {
+  if amplifier.least_reduced_turns(wire, load, currents) is some(turns) {
     reductions = currents.map(needs => {
       amplifier.fewest_steps(wire, load, needs, turns) else panic("these turns suit every current")
     })
@@ -127,7 +133,7 @@ fn fit(hall: Hall, load: Load, spans: [Span]) -> Fit {
 
   // A rejected layout keeps its full currents, to show what a larger amplifier would need.
   largest = currents.map(needs => needs[0]).max() else panic("a hall has a seating")
-  turns = amplifier.best_drive(wire, load, largest).turns
+  turns = amplifier.closest_turns(wire, load, largest)
   Fit { turns, reductions: List.filled(currents.size, Size(0)) }
 }
 
@@ -205,7 +211,7 @@ pub fn tune(hall: Hall, load: Load, levels: [List<Level>]) -> List<Tuning>? {
     }
   }
 
-  // No seating is turned down further than it has to be, with these turns.
+  // No seating is reduced further than it has to be, with these turns.
   claim if result is some(tunings) {
     every tuning in tunings {
       every gain: Int {
@@ -341,25 +347,26 @@ pub fn turn_down(hall: Hall, load: Load, levels: [List<Level>], tunings: [Tuning
     result.sum(tuning => tuning.coverage.good) <= tunings.sum(tuning => tuning.coverage.good)
   }
 
-  // The largest current has the largest reduction, so it decides the turns.
+  // The largest current goes down furthest, so it decides the turns. It gets the highest gain that
+  // any number of turns can supply, and then the fewest turns that supply that.
   (amplifier, wire) = (hall.amplifier, hall.wire)
   largest = tunings.map(tuning => tuning.full_gain()).max() else panic("a hall has a seating")
-  reduced = highest_gain(hall, load, largest, amplifier.strongest_turns(wire, load))
-  turns = amplifier.best_drive(wire, load, ampere_turns(reduced)).turns
+  highest = highest_gain(hall, load, largest, amplifier.strongest_turns(wire, load))
+  turns = amplifier.closest_turns(wire, load, ampere_turns(highest))
 
-  lowered = List.filled_by(levels.size, at => {
+  turned_down = List.filled_by(levels.size, at => {
     full = tunings[at].full_gain()
     tuning_at(hall, load, levels[at], full, full - highest_gain(hall, load, full, turns), turns)
   })
 
-  prove every at, tuning in lowered {
+  prove every at, tuning in turned_down {
     tuning.gain == highest_gain(hall, load, tunings[at].full_gain(), turns)
       and tuning.gain <= gain_limit
       and tuning.coverage.good == good_seats(levels[at], tuning.gain)
   }
 
-  proof no_more_good_seats(lowered, tunings, levels)
-  lowered
+  proof no_more_good_seats(turned_down, tunings, levels)
+  turned_down
 }
 
 // Whether these needs are within reach just where the span's gains are.
@@ -399,21 +406,25 @@ proof fn good_seats_add_up(tunings: [Tuning], levels: [List<Level>], gain: Int) 
 
 // No currents that an amplifier can supply beat the best ones, whether those are the best for each
 // seating, or the best single one.
-proof fn no_more_good_seats(lowered: [Tuning], best: [Tuning], levels: [List<Level>]) {
-  require lowered.size == best.size == levels.size, levels.size > 0
-  require every at, tuning in lowered {
+proof fn no_more_good_seats(turned_down: [Tuning], best: [Tuning], levels: [List<Level>]) {
+  require turned_down.size == best.size == levels.size, levels.size > 0
+  require every at, tuning in turned_down {
     tuning.gain <= gain_limit and tuning.coverage.good == good_seats(levels[at], tuning.gain)
   }
 
   claim if every at, tuning in best { has_best_gain(tuning.coverage.good, levels[at]) } {
-    lowered.sum(tuning => tuning.coverage.good) <= best.sum(tuning => tuning.coverage.good)
+    turned_down.sum(tuning => tuning.coverage.good) <= best.sum(tuning => tuning.coverage.good)
   }
 
   claim if has_best_gain(best.sum(tuning => tuning.coverage.good), as_one_list(levels))
-      and every tuning in lowered { tuning.gain == lowered[0].gain } {
-    lowered.sum(tuning => tuning.coverage.good) <= best.sum(tuning => tuning.coverage.good)
+      and every tuning in turned_down { tuning.gain == turned_down[0].gain } {
+    turned_down.sum(tuning => tuning.coverage.good) <= best.sum(tuning => tuning.coverage.good)
   } by {
-    good_seats_add_up(lowered, levels, lowered[0].gain)
-    best_is_unbeaten(best.sum(tuning => tuning.coverage.good), as_one_list(levels), lowered[0].gain)
+    good_seats_add_up(turned_down, levels, turned_down[0].gain)
+    best_is_unbeaten(
+      best.sum(tuning => tuning.coverage.good),
+      as_one_list(levels),
+      turned_down[0].gain,
+    )
   }
 }

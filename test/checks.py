@@ -226,12 +226,12 @@ def turned_down_text(hall, shape, verdicts):
 def check_turned_down(hall, report, by_shape, ours):
     """If our amplifier could serve more seats with a rejected layout, we hear of the best."""
     amplifier = hall["amplifier"]
-    offers = [(*wiring.turned_down(amplifier), shape) for shape in SHAPES
-              for wiring in by_shape[shape] if wiring and not wiring.drive_for(amplifier)]
-    best = min((rank for rank, _, _ in offers), default=None)
+    turned_down = [(*wiring.turned_down(amplifier), shape) for shape in SHAPES
+                   for wiring in by_shape[shape] if wiring and not wiring.drive_for(amplifier)]
+    best = min((rank for rank, _, _ in turned_down), default=None)
     if best and -best[0] > (ours.good if ours else 0):
         assert any(f"\n\n{turned_down_text(hall, shape, verdicts)}\nA larger amplifier" in report
-                   for rank, verdicts, shape in offers if rank == best)
+                   for rank, verdicts, shape in turned_down if rank == best)
     else:
         assert "Turned down" not in report
 

@@ -165,7 +165,7 @@ class Design:
 
     @functools.cached_property
     def allowed_steps(self):
-        """Turns the current down, a step at a time, until that costs a good seat."""
+        """Reduces the current, a step at a time, until that costs a good seat."""
         full = self.verdicts(self.ampere_turns(0))
         good = [each for each, verdict in zip(self.fields, full) if verdict == "good"]
         for steps in itertools.count():
@@ -243,12 +243,12 @@ class Wiring:
 
     @functools.lru_cache(maxsize=10_000)
     def drives_within(self, amps, volts):
-        def lowered(decider, turns):
+        def reduced(decider, turns):
             drives = (decider.drive(steps, turns) for steps in decider.allowed_steps)
             fitting = (drive for drive in drives if drive.amps <= amps and drive.volts <= volts)
             return next(fitting, None)
 
-        choices = [[lowered(decider, turns) for decider in self.deciders]
+        choices = [[reduced(decider, turns) for decider in self.deciders]
                    for turns in self.seatings[0].ohms]
         return min(filter(all, choices), default=None,
                    key=lambda drives: (max(drive.steps for drive in drives), drives[0].turns))
