@@ -110,12 +110,18 @@ pub fn assess(hall: Hall, layout: Layout) -> Design? {
   design_with(hall, layout, tunings)
 }
 
+// Whether it's what `assess` gives for its layout. If so, it has the best currents that the
+// amplifier allows, and the fewest turns for those.
+pub spec fn Design.is_assessed(self, hall: Hall) -> Bool {
+  assess(hall, @layout) returns _
+    and assess(hall, @layout) is some(assessed)
+    and identical(assessed, self)
+}
+
 // The same layout, with currents that the amplifier can supply, even if that costs good seats.
 pub fn Design.turned_down(self, hall: Hall) -> Design {
   claim result.layout == @layout and result.is_consistent(hall) and result.is_within(hall.amplifier)
-  claim if assess(hall, @layout) is some(assessed) and identical(assessed, self) {
-    result.total.good <= @total.good
-  }
+  claim if @is_assessed(hall) { result.total.good <= @total.good }
 
   load = hall.wire.load(@layout.circuit.segments())
   design_with(hall, @layout, turn_down(hall, load, seat_levels(hall, @layout.circuit), @tunings))

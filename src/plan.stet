@@ -2,10 +2,10 @@
 import parallel
 import ./amplifier { Amplifier }
 import ./design { Design, assess, choose, is_as_even, is_as_good }
-import ./geometry { Point, is_along, is_on }
 import ./hall { Hall }
 import ./knob { has_click }
 import ./network { Network }
+import ./plan_rules as rules
 import ./search { Layout, Shape, find_layouts }
 
 // How the layouts of one shape fared. Those that the amplifier can't drive are rejected.
@@ -28,10 +28,7 @@ pub fn Plan.is_usable(self, amplifier: Amplifier) -> Bool {
 
 fn assess_all(hall: Hall, layouts: [Layout]) -> List<Design> {
   claim every design in result { layouts.has(design.layout) and design.is_consistent(hall) }
-  claim every design in result {
-    assess(hall, design.layout) is some(assessed) and identical(assessed, design)
-  }
-
+  claim every design in result { design.is_assessed(hall) }
   claim every layout in layouts {
     if assess(hall, layout) is some(design) {
       any kept in result { identical(kept, design) }
@@ -83,8 +80,7 @@ fn turned_down_if_better(hall: Hall, design: Design, chosen_good: Size) -> Desig
       and design.total.good > chosen_good
   }
 
-  claim if assess(hall, design.layout) returns some(assessed)
-      and identical(assessed, design)
+  claim if design.is_assessed(hall)
       and design.turned_down(hall) returns turned_down
       and turned_down.total.good > chosen_good {
     result is not none
@@ -106,8 +102,7 @@ fn best_turned_down(hall: Hall, designs: [Design], chosen_good: Size) -> Design?
   }
 
   claim every design in designs {
-    if assess(hall, design.layout) returns some(assessed)
-        and identical(assessed, design)
+    if design.is_assessed(hall)
         and design.turned_down(hall) returns turned_down
         and turned_down.total.good > chosen_good {
       result is some(best) and is_as_good(best, turned_down)
@@ -123,127 +118,25 @@ spec fn compared_layouts(hall: Hall, max_steps: Size) -> [Layout] {
 }
 
 pub fn lay_out(hall: Hall, max_steps: Size) -> Plan {
-  claim if result.chosen is some(chosen) {
-    every tuning in chosen.tunings {
-      tuning.drive.amps <= hall.amplifier.amps and tuning.drive.volts <= hall.amplifier.volts
-    }
-  }
+  spec compared = compared_layouts(hall, max_steps)
 
-  claim if result.chosen is some(chosen) {
-    chosen.total.weak + chosen.total.good + chosen.total.too_strong
-      == hall.seatings.sum(seating => seating.seats.size)
-  }
+  // The chosen layout. plan_rules.stet says what each of these means.
+  claim rules.chosen_is_sound(result, hall, compared)
+  claim rules.chosen_is_permitted(result, hall)
+  claim rules.chosen_is_best(result, hall, compared)
 
-  claim if result.chosen is some(chosen) { chosen.is_consistent(hall) }
+  // The table of shapes.
+  claim rules.summaries_count_each_shape(result, compared)
+  claim rules.summaries_are_sound(result, hall)
+  claim rules.summaries_are_best(result, hall, compared)
 
-  // So it has the best currents that the amplifier allows, and the fewest turns for those, too.
-  claim if result.chosen is some(chosen) {
-    assess(hall, chosen.layout) is some(assessed) and identical(assessed, chosen)
-  }
+  // Advice on a larger amplifier.
+  claim rules.out_of_reach_is_sound(result, hall)
+  claim rules.out_of_reach_is_best(result, hall, compared)
 
-  // If the amplifier can drive any layout that the search found, we get one that's at least as
-  // even. If it's no more even, it takes no more wire.
-  claim every layout in compared_layouts(hall, max_steps) {
-    if assess(hall, layout) is some(design) and design.is_within(hall.amplifier) {
-      result.chosen is some(chosen) and is_as_good(chosen, design)
-    }
-  }
-
-  claim if result.chosen is some(chosen) { compared_layouts(hall, max_steps).has(chosen.layout) }
-
-  // Those are the layouts that the report counts as compared.
-  claim every shape in Shape.all {
-    any summary in result.summaries { summary.shape == shape }
-  }
-
-  claim every summary in result.summaries {
-    summary.compared
-      == compared_layouts(hall, max_steps).count(layout => layout.shape == summary.shape)
-  }
-
-  // The report shows each shape's best too, and someone might lay that instead.
-  claim every summary in result.summaries {
-    if summary.best is some(best) { best.is_within(hall.amplifier) and best.is_consistent(hall) }
-  }
-
-  claim every summary in result.summaries {
-    if summary.best is some(best) {
-      assess(hall, best.layout) is some(assessed) and identical(assessed, best)
-    }
-  }
-
-  // A shape's best has that shape, and no other of that shape that we could drive is better.
-  claim every summary in result.summaries {
-    if summary.best is some(best) { best.layout.shape == summary.shape }
-  }
-
-  claim every summary in result.summaries {
-    every layout in compared_layouts(hall, max_steps) {
-      if layout.shape == summary.shape
-          and assess(hall, layout) is some(design)
-          and design.is_within(hall.amplifier) {
-        summary.best is some(best) and is_as_good(best, design)
-      }
-    }
-  }
-
-  // If a larger amplifier would give us a more even layout, we hear of it.
-  claim every layout in compared_layouts(hall, max_steps) {
-    if assess(hall, layout) is some(design) {
-      (result.out_of_reach else result.chosen) is some(ideal)
-        and is_as_even(ideal.total, design.total)
-    }
-  }
-
-  // We're only sent for a larger amplifier if ours won't do, and the result would be more even.
-  claim if result.out_of_reach is some(out_of_reach) {
-    out_of_reach.is_consistent(hall)
-      and not out_of_reach.is_within(hall.amplifier)
-      and not (result.chosen is some(chosen) and is_as_even(chosen.total, out_of_reach.total))
-  }
-
-  // And then we're told what the full currents need.
-  claim if result.out_of_reach is some(out_of_reach) {
-    every tuning in out_of_reach.tunings { tuning.reduction == 0 }
-  }
-
-  // What we're told that our amplifier could drive, turned down, fits both ratings in every
-  // seating.
-  claim if result.turned_down is some(turned_down) {
-    turned_down.is_consistent(hall) and every tuning in turned_down.tunings {
-      tuning.drive.amps <= hall.amplifier.amps and tuning.drive.volts <= hall.amplifier.volts
-    }
-  }
-
-  // It's a layout that was compared and rejected, and it serves more seats than we'd get otherwise.
-  claim if result.turned_down is some(turned_down) {
-    compared_layouts(hall, max_steps).has(turned_down.layout)
-      and assess(hall, turned_down.layout) is some(at_full)
-      and not at_full.is_within(hall.amplifier)
-      and turned_down.total.good > (result.chosen?.total.good else 0)
-  }
-
-  // If turning a layout down would serve more seats, we hear of one that's at least as good.
-  claim every layout in compared_layouts(hall, max_steps) {
-    if assess(hall, layout) is some(design)
-        and design.turned_down(hall) returns turned_down
-        and turned_down.total.good > (result.chosen?.total.good else 0) {
-      result.turned_down is some(best) and is_as_good(best, turned_down)
-    }
-  }
-
-  // These two rest on the check below, and not on a proof of the search.
-  claim if result.chosen is some(chosen) {
-    every segment in chosen.layout.circuit.segments() { is_along(segment, hall.routes) }
-  }
-
-  claim if result.chosen is some(chosen) {
-    every segment in chosen.layout.circuit.segments() {
-      every area in hall.forbidden {
-        every point: Point { not (is_on(point, segment) and area.has(point)) }
-      }
-    }
-  }
+  // Advice on a layout that's turned down.
+  claim rules.turned_down_is_sound(result, hall, compared)
+  claim rules.turned_down_is_best(result, hall, compared)
 
   found = find_layouts(Network(hall.routes, hall.forbidden), max_steps)
   designs = assess_all(hall, found.layouts)

@@ -1,6 +1,6 @@
 import ./amplifier { Amplifier }
 import ./field { vertical_field }
-import ./geometry { Millimeters, Segment }
+import ./geometry { Millimeters, Point, Segment }
 import ./halls { hall_with, hall_with_seatings, seat }
 import ./shapes { area, point, rectangle, segment }
 
