@@ -190,7 +190,7 @@ pub fn tune(hall: Hall, load: Load, levels: [List<Level>]) -> List<Tuning>? {
     }
   }
 
-  // No other current would give a seating more good seats.
+  // Rule 9: no other current would give a seating more good seats.
   claim if result is some(tunings) and not hall.has_one_current {
     every at, tuning in tunings { has_best_gain(tuning.coverage.good, levels[at]) }
   }
@@ -202,7 +202,7 @@ pub fn tune(hall: Hall, load: Load, levels: [List<Level>]) -> List<Tuning>? {
     }) and has_best_gain(tunings.sum(tuning => tuning.coverage.good), as_one_list(levels))
   }
 
-  // A reduction is from the full current, and costs no good seat.
+  // Rule 7: a reduction is from the full current, and costs no good seat.
   claim if result is some(tunings) {
     every at, tuning in tunings {
       best_gain(deciding(hall, levels, at)) is some(full)
@@ -222,7 +222,7 @@ pub fn tune(hall: Hall, load: Load, levels: [List<Level>]) -> List<Tuning>? {
     }
   }
 
-  // It's only rejected if no number of turns will do. No other number has a smaller largest
+  // Rule 8: it's only rejected if no number of turns will do. No other number has a smaller largest
   // reduction, and no smaller number has the same.
   claim if result is some(tunings) {
     every turns in 1..=hall.wire.max_turns {
@@ -234,17 +234,6 @@ pub fn tune(hall: Hall, load: Load, levels: [List<Level>]) -> List<Tuning>? {
             is_within(tuning.drive, hall.amplifier)
               and (tuning.reduction, tuning.drive.turns) <= (most, turns)
           }
-        }
-      }
-    }
-  }
-
-  // So it has the fewest turns with which the amplifier can make these fields, if there are any.
-  claim if result is some(tunings) {
-    every turns in 1..=hall.wire.max_turns {
-      if every tuning in tunings { fits(hall, load, tuning.gain, turns) } {
-        every tuning in tunings {
-          is_within(tuning.drive, hall.amplifier) and tuning.drive.turns <= turns
         }
       }
     }
@@ -297,17 +286,30 @@ pub fn tune(hall: Hall, load: Load, levels: [List<Level>]) -> List<Tuning>? {
     }
   }
 
-  spec largest: Size = reductions.max() else 0
-  prove every reduction in reductions { reduction <= largest }
-  prove every other in 1..=hall.wire.max_turns {
-    if levels.size > 0 and every tuning in tunings { fits(hall, load, tuning.gain, other) } {
-      turns <= other and every tuning in tunings { is_within(tuning.drive, hall.amplifier) }
+  tunings
+}
+
+// It follows from `tune`'s claims that a layout has the fewest turns with which the amplifier can
+// make its fields, if there are any. The one on rejection doesn't say so alone: it also takes the
+// one that a reduction costs no good seat.
+pub proof fn tune_takes_fewest_turns(hall: Hall, load: Load, levels: [List<Level>], turns: Turns) {
+  require turns <= hall.wire.max_turns
+
+  claim if tune(hall, load, levels) returns some(tunings)
+      and every tuning in tunings { fits(hall, load, tuning.gain, turns) } {
+    every tuning in tunings {
+      is_within(tuning.drive, hall.amplifier) and tuning.drive.turns <= turns
     }
-  } by {
-    prove every span in spans { span.reaches(hall, load, other, largest) }
   }
 
-  tunings
+  if tune(hall, load, levels) is some(tunings)
+      and every tuning in tunings { fits(hall, load, tuning.gain, turns) } {
+    largest: Size = tunings.map(tuning => tuning.reduction).max() else 0
+    prove every tuning in tunings { tuning.reduction <= largest }
+    prove every at in 0..levels.size {
+      will_do(hall, load, deciding(hall, levels, at), turns, largest)
+    }
+  }
 }
 
 // Returns the highest gain, up to `full`, that fits both ratings with these turns.
