@@ -1,6 +1,7 @@
 // All that one seating is told about the chosen design, before it's put into words.
 import ./amplifier { Clicks }
 import ./coverage { Level, are_judged_alike, level_of }
+import ./currents { printed_amps }
 import ./design { Design, assess, seat_levels }
 import ./field { vertical_field }
 import ./figures { read_back }
@@ -36,7 +37,7 @@ pub fn brief(hall: Hall, design: Design, at: Size, amps: Str) -> Briefing {
   spec counted = design.tunings[at].coverage
 
   require design.suits(hall.amplifier), at < design.tunings.size == hall.seatings.size
-  proved require amps == design.printed_amps(hall)[at]
+  proved require amps == printed_amps(hall, design)[at]
 
   claim identical(result.tuning, design.tunings[at]) and result.amps == amps
 
@@ -100,7 +101,7 @@ pub proof fn one_current_has_one_click(hall: Hall, layout: Layout, at: Size, cli
 
   claim if assess(hall, layout) returns some(design)
       and design.suits(hall.amplifier)
-      and design.printed_amps(hall) returns currents {
+      and printed_amps(hall, design) returns currents {
     nearest_click(clicks, hall.amplifier, design.tunings[at].drive, currents[at])
       == nearest_click(clicks, hall.amplifier, design.tunings[0].drive, currents[0])
   }

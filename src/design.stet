@@ -1,12 +1,8 @@
-// What a layout would do in the hall, and which of several is best.
+// What a layout would do in the hall.
 import ./amplifier { Amplifier, Drive, drive_with, is_within }
 import ./circuit { Circuit }
-import ./coverage {
-  Coverage, Level, ampere_turns, are_judged_alike, is_count_of, is_spread_of, level_of, silence,
-  verdict,
-}
+import ./coverage { Coverage, Level, ampere_turns, is_count_of, is_spread_of, level_of, silence }
 import ./field { vertical_field }
-import ./figures { amps_text }
 import ./hall { Hall, Seating }
 import ./impedance { Turns }
 import ./search { Layout }
@@ -127,6 +123,10 @@ pub fn Design.turned_down(self, hall: Hall) -> Design {
   design_with(hall, @layout, turn_down(hall, load, seat_levels(hall, @layout.circuit), @tunings))
 }
 
+pub spec fn Design.is_within(self, amplifier: Amplifier) -> Bool {
+  every tuning in @tunings { is_within(tuning.drive, amplifier) }
+}
+
 pub fn Design.suits(self, amplifier: Amplifier) -> Bool {
   claim result == @is_within(amplifier)
 
@@ -136,131 +136,6 @@ pub fn Design.suits(self, amplifier: Amplifier) -> Bool {
 // The drive of the seating with the largest current.
 pub fn Design.largest_drive(self) -> Drive {
   @tunings.max_by(tuning => tuning.gain)?.drive else panic("a hall has a seating")
-}
-
-// The smaller, the more even.
-pub fn Design.unevenness(self) -> (Int, Int) { (-@total.good, @total.spread) }
-
-// Of equally even designs, the one with less wire comes first.
-pub fn Design.rank(self) -> ((Int, Int), Int) { (@unevenness(), @wire_length) }
-
-pub spec fn Design.is_within(self, amplifier: Amplifier) -> Bool {
-  every tuning in @tunings { is_within(tuning.drive, amplifier) }
-}
-
-// Nobody can hear that one spread of over 60 dB is smaller than another.
-pub spec fn is_as_even(a: Coverage, b: Coverage) -> Bool {
-  a.good > b.good or (a.good == b.good and (a.spread <= b.spread or b.spread > 600))
-}
-
-// Whether `a` is more even, or else as even and with no more wire.
-pub spec fn is_as_good(a: Design, b: Design) -> Bool {
-  is_as_even(a.total, b.total)
-    and (a.wire_length <= b.wire_length or not is_as_even(b.total, a.total))
-}
-
-// Returns the most even design that the amplifier can drive.
-pub fn choose(designs: [Design], amplifier: Amplifier) -> Design? {
-  claim (result is none) == every design in designs { not design.is_within(amplifier) }
-  claim if result is some(chosen) {
-    chosen.is_within(amplifier)
-      and (any design in designs { identical(design, chosen) })
-      and every design in designs {
-        if design.is_within(amplifier) { is_as_good(chosen, design) }
-      }
-  }
-
-  // A filter would copy every design, and there can be millions.
-  best = try designs.min_by(design => (not design.suits(amplifier), design.rank()))
-  if best.suits(amplifier) { best } else { none }
-}
-
-// Whether this current gives each seat the verdict that it was counted under. `fields` has each
-// seat's field for one ampere in one turn.
-fn keeps_verdicts(tuning: Tuning, fields: [F64], amps: F64) -> Bool {
-  claim if result {
-    every field in fields {
-      are_judged_alike(
-        level_of(field * amps * F64(tuning.drive.turns)),
-        level_of(field) + tuning.gain,
-      )
-    }
-  }
-
-  fields.all(field => {
-    verdict(level_of(field * amps * F64(tuning.drive.turns)))
-      == verdict(level_of(field) + tuning.gain)
-  })
-}
-
-// Each seating's current, given its seats' fields. One current has to keep the verdicts of them
-// all.
-fn amps_texts(hall: Hall, tunings: [Tuning], fields: [List<F64>]) -> List<Text> {
-  require fields.size == tunings.size
-
-  claim result.size == tunings.size and every at, tuning in tunings {
-    result[at].to_float() is some(amps) and keeps_verdicts(tuning, fields[at], amps)
-  }
-
-  claim if hall.has_one_current {
-    every amps in result { amps == result[0] }
-  }
-
-  if hall.has_one_current {
-    text = amps_text(tunings[0].drive, hall.amplifier, amps => {
-      every at, tuning in tunings { keeps_verdicts(tuning, fields[at], amps) }
-    })
-
-    prove text.to_float() is some(amps)
-      and every at, tuning in tunings { keeps_verdicts(tuning, fields[at], amps) }
-    return List.filled(tunings.size, text)
-  }
-
-  var texts = List<Text>()
-  for at, tuning in tunings {
-    invariant texts.size == at and every done in 0..at {
-      texts[done].to_float() is some(amps) and keeps_verdicts(tunings[done], fields[done], amps)
-    }
-
-    texts.push(
-      amps_text(tuning.drive, hall.amplifier, amps => keeps_verdicts(tuning, fields[at], amps))
-    )
-  }
-
-  texts
-}
-
-// The current to set for each seating, with enough places that rounding it changes no seat's
-// verdict.
-pub fn Design.printed_amps(self, hall: Hall) -> List<Text> {
-  require @suits(hall.amplifier), @tunings.size == hall.seatings.size
-
-  claim result.size == @tunings.size and every at, tuning in @tunings {
-    result[at].to_float() is some(amps) and every seat in hall.seatings[at].seats {
-      field = vertical_field(@layout.circuit.segments(), seat.ear)
-      are_judged_alike(
-        level_of(field * amps * F64(tuning.drive.turns)),
-        level_of(field) + tuning.gain,
-      )
-    }
-  }
-
-  claim if hall.has_one_current {
-    every amps in result { amps == result[0] }
-  }
-
-  segments = @layout.circuit.segments()
-  fields = hall.seatings.map(seating => {
-    seating.seats.map(seat => vertical_field(segments, seat.ear))
-  })
-
-  prove every at, seating in hall.seatings {
-    fields[at].size == seating.seats.size and every index, seat in seating.seats {
-      identical(fields[at][index], vertical_field(segments, seat.ear))
-    }
-  }
-
-  amps_texts(hall, @tunings, fields)
 }
 
 // If each seating's seats are counted once, so are they all.

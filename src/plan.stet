@@ -1,11 +1,12 @@
 // Compares a hall's layouts, and settles on one.
 import parallel
 import ./amplifier { Amplifier }
-import ./design { Design, assess, choose, is_as_even, is_as_good }
+import ./design { Design, assess }
 import ./hall { Hall }
 import ./knob { has_click }
 import ./network { Network }
 import ./plan_rules as rules
+import ./ranking { choose, is_as_even, is_as_good, rank, unevenness }
 import ./search { Layout, Shape, find_layouts }
 
 // How the layouts of one shape fared. Those that the amplifier can't drive are rejected.
@@ -67,8 +68,8 @@ fn best_out_of_reach(designs: [Design], chosen: Design?) -> Design? {
     (result else chosen) is some(ideal) and is_as_even(ideal.total, design.total)
   }
 
-  most_even = try designs.min_by(design => design.rank())
-  if chosen is some(design) and design.unevenness() <= most_even.unevenness() { return none }
+  most_even = try designs.min_by(design => rank(design))
+  if chosen is some(design) and unevenness(design) <= unevenness(most_even) { return none }
   most_even
 }
 

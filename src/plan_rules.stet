@@ -1,9 +1,10 @@
 // What `lay_out` claims of its plan. Each part of the plan is *sound* if what it says is true, and
 // *best* if no layout that was compared would do better. The numbered rules are those in NOTES.md.
-import ./design { assess, is_as_even, is_as_good }
+import ./design { assess }
 import ./geometry { Point, is_along, is_on }
 import ./hall { Hall }
 import ./plan { Plan }
+import ./ranking { is_as_even, is_as_good }
 import ./search { Layout, Shape }
 
 // Rules 1, 3 and 4: the chosen layout is one of those compared, has one number of turns, fits both

@@ -3,6 +3,7 @@ import unicode
 import ./amplifier { Amplifier }
 import ./briefing { Briefing, Knob, brief }
 import ./coverage { Coverage, Spread, largest_useful_level, verdict }
+import ./currents { printed_amps }
 import ./design { Design, seat_levels }
 import ./figures { need_text, volts_text }
 import ./floor_map
@@ -121,7 +122,7 @@ fn troubled(readings: [Reading]) -> List<Reading> {
 fn summary_row(hall: Hall, summary: Summary) -> List<Text> {
   counts: List<Text> = [summary.shape.title, "{summary.compared}", "{summary.rejected}"]
   best = summary.best else return counts
-  currents = best.printed_amps(hall)
+  currents = printed_amps(hall, best)
   voltages = best.tunings.map(tuning => volts_text(tuning.drive, hall.amplifier))
   shown = if hall.has_one_current { 1 } else { currents.size }
   counts + [
@@ -258,7 +259,7 @@ fn design_sections(hall: Hall, design: Design, lists_all_seats: Bool) -> List<Te
     identical(amplifier, hall.amplifier) and last brief returned made and identical(made, described)
   }
 
-  currents = design.printed_amps(hall)
+  currents = printed_amps(hall, design)
   var sections = List<Text>()
   for at, seating in hall.seatings {
     // There can be millions of readings, so only one seating's are held at a time.
