@@ -1,5 +1,5 @@
 // The level at each seat, for one design and one current.
-import ./coverage { Level, level_of }
+import ./coverage { Level, level_of, verdict }
 import ./design { Design }
 import ./field { vertical_field }
 import ./hall { Seat }
@@ -18,5 +18,26 @@ pub fn readings_at(design: Design, seats: [Seat], amps: F64) -> List<Reading> {
   seats.map(seat => Reading {
     seat,
     level: level_of(vertical_field(segments, seat.ear) * amps * F64(design.turns)),
+  })
+}
+
+// The seats that aren't good, with the weakest first.
+pub fn troubled(readings: [Reading]) -> List<Reading> {
+  claim every reading in readings {
+    if reading.level.abs() > 30 { result.has(reading) }
+  }
+
+  claim result.size == readings.count(reading => reading.level < -30 or reading.level > 30)
+
+  readings.filter(reading => verdict(reading.level) != :good).sorted_by(reading => reading.level)
+}
+
+// The seats that aren't good at this gain. No current is printed for a design that's turned down,
+// so these levels are for the current before it's rounded, as the counts are.
+pub fn seats_given_up(design: Design, seats: [Seat], gain: Int) -> List<Reading> {
+  segments = design.layout.circuit.segments()
+  seats.filter_map(seat => {
+    level = level_of(vertical_field(segments, seat.ear)) + gain
+    if verdict(level) == :good { none } else { Reading { seat, level } }
   })
 }

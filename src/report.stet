@@ -4,14 +4,14 @@ import ./amplifier { Amplifier }
 import ./briefing { Briefing, Knob, brief }
 import ./coverage { Coverage, Spread, largest_useful_level, verdict }
 import ./currents { printed_amps }
-import ./design { Design, seat_levels }
+import ./design { Design }
 import ./figures { need_text, volts_text }
 import ./floor_map
 import ./geometry { Point, meters }
 import ./hall { Hall, Seat }
 import ./impedance { test_hertz }
 import ./plan { Plan, Summary }
-import ./readings { Reading }
+import ./readings { Reading, seats_given_up, troubled }
 import ./warning { Warning }
 
 const points_per_line = 5
@@ -108,17 +108,6 @@ fn seat_list(title: Str, readings: [Reading]) -> Text {
   ]))
 }
 
-// The seats that aren't good, with the weakest first.
-fn troubled(readings: [Reading]) -> List<Reading> {
-  claim every reading in readings {
-    if reading.level.abs() > 30 { result.has(reading) }
-  }
-
-  claim result.size == readings.count(reading => reading.level < -30 or reading.level > 30)
-
-  readings.filter(reading => verdict(reading.level) != :good).sorted_by(reading => reading.level)
-}
-
 fn summary_row(hall: Hall, summary: Summary) -> List<Text> {
   counts: List<Text> = [summary.shape.title, "{summary.compared}", "{summary.rejected}"]
   best = summary.best else return counts
@@ -143,16 +132,12 @@ fn comparison(hall: Hall, plan: Plan) -> Text {
   "The best of each shape that the amplifier can drive:\n" + columns(rows)
 }
 
-// A row for each seat that isn't good at the design's currents, before they're rounded.
-fn seats_given_up(hall: Hall, design: Design) -> List<List<Text>> {
-  levels = seat_levels(hall, design.layout.circuit)
+fn given_up_rows(hall: Hall, design: Design) -> List<List<Text>> {
   var rows = List<List<Text>>()
   for at, seating in hall.seatings {
-    for index, seat in seating.seats {
-      level = levels[at][index] + design.tunings[at].gain
-      if verdict(level) == :good { continue }
-
-      var row: List<Text> = [seat.name, place(seat.ear.over), verdict_text(level)]
+    for reading in take seats_given_up(design, seating.seats, design.tunings[at].gain) {
+      Reading { seat, level } = take reading
+      var row: List<Text> = [take seat.name, place(seat.ear.over), verdict_text(level)]
       if seating.name is some(name) { row.insert(0, name) }
       rows.push(row)
     }
@@ -164,7 +149,7 @@ fn seats_given_up(hall: Hall, design: Design) -> List<List<Text>> {
 fn turned_down_text(hall: Hall, design: Design) -> Text {
   "Turned down, this amplifier could drive a {design.layout.shape.title} with "
     + "{design.total.good.with_noun("good seat", "good seats")}, giving up:\n"
-    + columns(seats_given_up(hall, design))
+    + columns(given_up_rows(hall, design))
 }
 
 fn out_of_reach_text(design: Design) -> Text {
