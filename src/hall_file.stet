@@ -217,7 +217,10 @@ fn read_seatings(room: Area, shared: [SeatsEntry], entries: [SeatingEntry]) -> L
   seatings
 }
 
-pub fn read(source: [u8]) -> Hall {
+// The file doesn't say whether the seatings have to share one current, so the caller does.
+pub fn read(source: [u8], has_one_current: Bool = false) -> Hall {
+  claim if succeeds { result.has_one_current == has_one_current }
+
   entry = json.decode_strict<HallEntry>(source, accepts_non_finite: false) catch e {
     fail Mistake { path: e.path, reason: "{e.reason}" }
   }
@@ -246,5 +249,6 @@ pub fn read(source: [u8]) -> Hall {
       max_turns: entry.wire.max_turns,
       lead: entry.wire.lead.units,
     },
+    has_one_current,
   }
 }

@@ -2,7 +2,6 @@
 import cli
 import io
 import system
-import ./hall { Hall }
 import ./hall_file
 import ./knob { has_click }
 import ./plan
@@ -30,9 +29,7 @@ fn report_error(exit_code: u8, message: Str) -> u8 {
 fn main() -> u8 {
   // A report is only written for the hall that was read, and the plan that was made for it.
   claim before report.write(reported_hall, reported_plan, _) {
-    (any hall_file.read(_) returned read_hall {
-      identical(Hall { ..read_hall, has_one_current: reported_hall.has_one_current }, reported_hall)
-    })
+    (any hall_file.read(_, _) returned read_hall { identical(read_hall, reported_hall) })
       and any plan.lay_out(planned_hall, _) returned made {
         identical(planned_hall, reported_hall) and identical(made, reported_plan)
       }
@@ -53,8 +50,10 @@ fn main() -> u8 {
     return report_error(2, "{e}")
   }
 
-  var hall = hall_file.read(source) catch mistake { return report_error(2, mistake.message()) }
-  hall.has_one_current = options.one_current
+  hall = hall_file.read(source, options.one_current) catch mistake {
+    return report_error(2, mistake.message())
+  }
+
   outcome = plan.lay_out(hall, options.effort * steps_per_effort)
   io.with_stdout(print => print(report.write(hall, outcome, options.all_seats))) catch e {
     return report_error(3, "the output is incomplete: {e.text()}")
