@@ -41,11 +41,11 @@ pub fn brief(hall: Hall, design: Design, at: Size, amps: Str) -> Briefing {
 
   claim identical(result.tuning, design.tunings[at]) and result.amps == amps
 
-  // Each seat has one reading.
+  // Rule 4: each seat has one reading.
   claim result.readings.size == seats.size
   claim every index, seat in seats { result.readings[index].seat == seat }
 
-  // Each level is what the wire, the turns and the current make, as they're printed.
+  // Rule 6: each level is what the wire, the turns and the current make, as they're printed.
   claim amps.to_float() is some(current) and every reading in result.readings {
     field = vertical_field(design.layout.circuit.segments(), reading.seat.ear)
     reading.level == level_of(field * current * F64(design.turns))
@@ -67,7 +67,8 @@ pub fn brief(hall: Hall, design: Design, at: Size, amps: Str) -> Briefing {
     knob.click == nearest_click(knob.clicks, hall.amplifier, design.tunings[at].drive, amps)
   }
 
-  // A warning is for the click that we're given, and every seat that's weak there is called weak.
+  // A warning is for the click that we're given. Rule 13: each seat that's weak there is called
+  // weak.
   claim if result.knob is some(Knob { click: some(click), clicks }) {
     at_click = readings_at(design, seats, amps_at(click, clicks, hall.amplifier))
     result.warning == warning_for(click, result.readings, at_click) and every reading in at_click {
@@ -93,9 +94,9 @@ pub fn brief(hall: Hall, design: Design, at: Size, amps: Str) -> Briefing {
   Briefing { tuning, amps, readings, knob, warning }
 }
 
-// With one current, every seating gets the same click as the first. That's because `assess` gives
-// them all one drive, and `printed_amps` prints it alike. It's a lemma, and not a claim on `brief`,
-// since it compares two seatings. Nothing has to call it for it to be proved.
+// Rule 11: with one current, every seating gets the same click as the first. That's because
+// `assess` gives them all one drive, and `printed_amps` prints it alike. It's a lemma, and not a
+// claim on `brief`, since it compares two seatings. Nothing has to call it for it to be proved.
 pub proof fn one_current_has_one_click(hall: Hall, layout: Layout, at: Size, clicks: Clicks) {
   require hall.has_one_current, at < hall.seatings.size
 

@@ -12,7 +12,7 @@ fn after(at: Size, size: Size) -> Int {
 }
 
 pub fn Circuit.segments(self) -> List<Segment> {
-  // Each segment starts where the one before it ended, and the last one closes the circuit.
+  // Rule 1: each segment starts where the one before it ended, and the last one closes the circuit.
   claim result.size == @corners.size
   claim every at in 0..result.size { result[at].from == @corners[at] }
   claim every at in 1..result.size { result[at - 1].to == result[at].from }

@@ -106,7 +106,7 @@ fn Grid.draw_seats(self, edit cells: [u8], readings: [Reading]) {
 }
 
 fn Grid.draw_cells(self, hall: Hall, circuit: Circuit, readings: [Reading]) -> List<u8> {
-  // Only a seat's mark can hide any part of a forbidden area.
+  // Rule 15: only a seat's mark can hide any part of a forbidden area.
   claim every area in hall.forbidden {
     every point: Point {
       if area.has(point) {

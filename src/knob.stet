@@ -52,7 +52,8 @@ pub fn has_click(clicks: Clicks, amplifier: Amplifier, drive: Drive) -> Bool {
 // of two. A click above that current needs more voltage too, so only those that the amplifier can
 // supply count. Returns none if it can't supply any.
 pub fn nearest_click(clicks: Clicks, amplifier: Amplifier, drive: Drive, amps: Str) -> Clicks? {
-  // We're never given a click that our knob lacks, or that our amplifier can't drive.
+  // Rules 3 and 10: we're never given a click that our knob lacks, or that our amplifier can't
+  // drive.
   claim if result is some(given) {
     1 <= given <= clicks and fits(given, clicks, amplifier, drive)
   }

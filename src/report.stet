@@ -166,7 +166,8 @@ fn map_and_lists(
   briefing: Briefing,
   lists_all_seats: Bool,
 ) -> List<Text> {
-  // A weak seat always brings a list, which is made from readings that include every weak one.
+  // Rule 4: a weak seat always brings a list, which is made from readings that include every weak
+  // one.
   claim if any reading in briefing.readings { reading.level < -30 } {
     any seat_list(_, listed) returned _ {
       every reading in briefing.readings {
@@ -175,7 +176,7 @@ fn map_and_lists(
     }
   }
 
-  // A seat that's weak at the click is listed as weak, in one list or the other.
+  // Rule 13: a seat that the briefing calls weak is listed as weak, in one list or the other.
   claim every seat: Seat {
     if briefing.calls_weak(seat) {
       any seat_list(_, listed) returned _ {
