@@ -32,12 +32,9 @@ pub fn troubled(readings: [Reading]) -> List<Reading> {
   readings.filter(reading => verdict(reading.level) != :good).sorted_by(reading => reading.level)
 }
 
-// The seats that aren't good at this gain. No current is printed for a design that's turned down,
-// so these levels are for the current before it's rounded, as the counts are.
-pub fn seats_given_up(design: Design, seats: [Seat], gain: Int) -> List<Reading> {
+// Each seat's level at this gain, before the current is rounded. It's for a design that's turned
+// down, whose current isn't printed.
+pub fn unrounded_levels(design: Design, seats: [Seat], gain: Int) -> List<Int> {
   segments = design.layout.circuit.segments()
-  seats.filter_map(seat => {
-    level = level_of(vertical_field(segments, seat.ear)) + gain
-    if verdict(level) == :good { none } else { Reading { seat, level } }
-  })
+  seats.map(seat => level_of(vertical_field(segments, seat.ear)) + gain)
 }

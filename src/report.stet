@@ -11,7 +11,7 @@ import ./geometry { Point, meters }
 import ./hall { Hall, Seat }
 import ./impedance { test_hertz }
 import ./plan { Plan, Summary }
-import ./readings { Reading, seats_given_up, troubled }
+import ./readings { Reading, troubled, unrounded_levels }
 import ./warning { Warning }
 
 const points_per_line = 5
@@ -132,12 +132,15 @@ fn comparison(hall: Hall, plan: Plan) -> Text {
   "The best of each shape that the amplifier can drive:\n" + columns(rows)
 }
 
+// A row for each seat that isn't good once the design is turned down.
 fn given_up_rows(hall: Hall, design: Design) -> List<List<Text>> {
   var rows = List<List<Text>>()
   for at, seating in hall.seatings {
-    for reading in take seats_given_up(design, seating.seats, design.tunings[at].gain) {
-      Reading { seat, level } = take reading
-      var row: List<Text> = [take seat.name, place(seat.ear.over), verdict_text(level)]
+    for index, level in unrounded_levels(design, seating.seats, design.tunings[at].gain) {
+      if verdict(level) == :good { continue }
+
+      seat = seating.seats[index]
+      var row: List<Text> = [seat.name, place(seat.ear.over), verdict_text(level)]
       if seating.name is some(name) { row.insert(0, name) }
       rows.push(row)
     }
