@@ -1,254 +1,245 @@
 # Hearing loop layout
 
-Lays out a hearing loop for a hall. Given the room, the seats, the permitted wire routes and the
-amplifier's ratings, it works out the magnetic field at every seat for the perimeter and
-figure-eight layouts that the routes allow. It prints the most even one that the amplifier can
-drive, with its turns, current, voltage and wire length, and a map of the weak seats.
+A hearing loop is a wire that's laid on the floor around a room and connected to an amplifier. Its
+magnetic field carries the sound from a microphone straight to people's hearing aids. A seat where
+the field is too weak or too strong gets poor sound, so it matters where the wire goes.
 
-    stet release -o out/hearing-loop    # builds it
-    out/hearing-loop examples/lunch.json
+This program plans a loop for a hall. You tell it about the room, the seats, where wire may go and
+what your amplifier can supply. It tries rings of wire, which it calls *perimeters*, and
+*figure-eights*, and works out the field at every seat. Then it tells you which one to lay, how
+much wire to buy and what current to set.
 
-[examples/lunch.txt](examples/lunch.txt) is what that prints. `--all-seats` lists every seat's
-level. With no file, it reads standard input. It exits with 0 if it prints a layout, even one with
-weak seats, 1 if there's none or no click of the knob can drive it, 2 for a bad file or option, and
-3 if its output was lost. A closed pipe ends it with 141.
-
-## Describing a hall
+## An example
+[examples/lunch.json](examples/lunch.json) describes a hall that's set out for lunch:
 ```json
 {
-  "room": {"width": 16, "length": 10},
-  "amplifier": {"amps": 5, "volts": 12},
+  "room": {"width": 18, "length": 12},
+  "amplifier": {"amps": 5, "volts": 14},
+  "wire": {"mm2": 1.5, "lead": 4},
   "routes": [
-    [[0, 0], [16, 0], [16, 10], [0, 10], [0, 0]],
-    [[2, 0], [2, 1], [5, 1], [5, 0]],
-    [[8, 0], [8, 10]]
+    [[0, 0], [18, 0], [18, 12], [0, 12], [0, 0]],
+    [[2, 0], [2, 1.5], [6, 1.5], [6, 0]],
+    [[18, 9], [14, 9], [14, 12]],
+    [[9, 0], [9, 12]],
+    [[0, 6], [18, 6]]
   ],
-  "forbidden": [{"name": "Door", "from": [3, 0], "to": [4, 0.5]}],
+  "forbidden": [
+    {"name": "Main doors", "from": [3, 0], "to": [5, 1]},
+    {"name": "Kitchen hatch", "from": [15, 10], "to": [18, 12]}
+  ],
   "seats": [
-    {"name": "West", "at": [2, 3], "columns": 5, "rows": 5, "spacing": [1, 1]},
-    {"name": "East", "at": [10, 3], "columns": 5, "rows": 5, "spacing": [1, 1]},
-    {"name": "Caller", "at": [13, 8.5], "height": 1.7}
+    {"name": "Rose table", "at": [2, 3], "columns": 6, "rows": 2, "spacing": [1, 1.3]},
+    {"name": "Lily table", "at": [2, 8], "columns": 6, "rows": 2, "spacing": [1, 1.3]},
+    {"name": "Iris table", "at": [11, 3], "columns": 6, "rows": 2, "spacing": [1, 1.3]},
+    {"name": "Fern table", "at": [11, 8], "columns": 2, "rows": 3, "spacing": [1.3, 1]},
+    {"name": "Piano", "at": [16, 7.5]},
+    {"name": "Greeter", "at": [5.5, 0.6]}
   ]
 }
 ```
+From the top of this project, build the program and run it on that file:
+```sh
+stet build -o out/hearing-loop
+out/hearing-loop examples/lunch.json
+```
+It prints this report:
+```text
+Most even layout: perimeter
+  Turns    1
+  Current  4.73 A (the amplifier has 5 A)
+  Voltage  6.81 V at 1600 Hz (it has 14 V)
+  Wire     71.0 m of 1.5 mm2 copper, including both wires of the 4 m lead
+  Seats    1 weak, 43 good, 0 too strong
+  Spread   12.2 dB from the weakest seat to the strongest
+
+Lay each turn through these points, in meters east and north:
+  (0, 0) -> (2, 0) -> (2, 1.5) -> (6, 1.5) -> (6, 0) ->
+  (18, 0) -> (18, 9) -> (14, 9) -> (14, 12) -> (0, 12) ->
+  (0, 0)
+
+Map of the 18 by 12 m room, with (0, 0) at the bottom left:
+  +-------------------------------------------------------+...#############
+  |                                                       |   #############
+  |                                                       |   #############
+  |                                                       |   #############
+  |                                           o    o      |   #############
+  |       o   o   o   o   o   o                           |               .
+  |                                           o    o      +---------------+
+  |                                                                       |
+  |       o   o   o   o   o   o               o    o                      |
+  |                                                               o       |
+  |                                                                       |
+  |                                                                       |
+  |                                                                       |
+  |                                                                       |
+  |                                                                       |
+  |       o   o   o   o   o   o               o   o   o   o   o   o       |
+  |                                                                       |
+  |                                                                       |
+  |       o   o   o   o   o   o               o   o   o   o   o   o       |
+  |                                                                       |
+  |                                                                       |
+  |       +---------------+                                               |
+  |       |   #########   |                                               |
+  |       |   ######### W |                                               |
+  +-------+...#########...+-----------------------------------------------+
+  W weak   o good   S too strong   -|+ wire   # forbidden   . wall
+
+Seats that aren't good, against the standard 400 mA/m:
+  Greeter  (5.5, 0.6)  -10.3 dB  weak
+
+The best of each shape that the amplifier can drive:
+  Shape         Compared  Rejected  Good  Spread   Turns  Current  Voltage  Wire
+  perimeter     13        4         43    12.2 dB  1      4.73 A   6.81 V   71.0 m
+  figure-eight  20        0         43    28.5 dB  1      2.85 A   7.60 V   107.0 m
+```
+
+## Reading the report
+A seat is **good** if its field is within 3 dB of the standard strength, 400 mA/m. Otherwise it's
+**weak** or **too strong**. The **most even** layout has the most good seats. If several tie, it's
+the one with the smallest **spread** from its weakest seat to its strongest, and then the one that
+takes the least wire.
+
+- The first lines say what to do. Here you'd buy 71 m of wire, lay it once around (one *turn*), and
+  set the amplifier to 4.73 A.
+- The points give the wire's path, in order. Go by them, and not by the map, which is too coarse to
+  show a small detour. The map draws a forbidden area over the wire, and seats over both.
+- The list under the map names the seats that aren't good, with the weakest first. Here the greeter
+  sits by the doors, outside the loop, and would hear poorly.
+- The table shows the best layout of each shape. A layout is **rejected** if your amplifier can't
+  drive it.
+
+If the amplifier is a little too small, the current is **reduced**, so long as every good seat
+stays good. The first lines then say so:
+
+    Reduced  by 0.4 dB to suit the amplifier
+
+If a rejected layout would be more even than the one you get, the report says what a larger
+amplifier would need to drive it. One awkward seat can get a layout rejected, so the program also
+tries each rejected layout **turned down** until your amplifier can drive it, even if that costs
+good seats. If that would serve more seats than you'd otherwise get, the report says so:
+
+    Turned down, this amplifier could drive a perimeter with 54 good seats, giving up:
+      Greeter  (6, 0.3)  weak
+
+That's only advice. If you can do without those seats, leave them out of the file and run it again.
+To leave out part of a block of seats, split the block.
+
+## Describing your hall
 Lengths are in meters, to the millimeter. A point is `[east, north]` from the south-west corner.
 
 | Field | What it says |
 |-|-|
 | `room` | Its `width` from west to east, and its `length` from south to north. |
-| `amplifier` | The most `amps` and `volts` that it supplies, as RMS values and not peaks. `clicks` is optional: how many equal clicks its knob has, a whole number from 1 to 1,000. See below. |
+| `amplifier` | The most `amps` and `volts` that it supplies, as RMS values and not peaks. `clicks` is optional, and says how many equal clicks its knob has, from 1 to 1,000. |
 | `routes` | Lines of points that wire may follow, parallel to the walls. They join wherever they touch or cross. A figure-eight needs one across the room, ideally along an aisle. |
-| `forbidden` | Optional. Rectangles that wire mustn't touch, each given by two opposite corners. Add a route for the way around. |
-| `seats` | A seat `at` a point, or a block of `columns` and `rows` that starts there. `spacing` is `[0.6, 1]` unless you give it. `height` is that of the ear: 1.2 unless you give it, and about 1.7 for a dancer. |
-| `seatings` | Optional. 1 to 12 ways of using the hall, each with a `name` and its own `seats`. See below. |
+| `forbidden` | Optional. Rectangles that wire mustn't touch, each given by two opposite corners, `from` and `to`, and a `name` if you like. Add a route for the way around. |
+| `seats` | Each entry has a `name`, and is a seat `at` a point, or a block of `columns` and `rows` that starts there. `spacing` is `[0.6, 1]` unless you give it. `height` is that of the ear: 1.2 unless you give it, and about 1.7 for a dancer. |
+| `seatings` | Optional. 1 to 12 ways of using the hall, each with a `name` and its own `seats`. |
 | `wire` | Optional. `mm2` is the copper's cross-section (1.5), `max_turns` the most turns that you'd lay (10), and `lead` the length of the twisted pair from the amplifier to the loop (0). |
 
-## How it decides
-A seat is **good** if its vertical field is within 3 dB of 400 mA/m, and otherwise **weak** or
-**too strong**. A layout's **full current** makes the most seats good, and puts 400 mA/m midway
-between the weakest and the strongest of them. The layout gets the fewest turns with which the
-amplifier can supply that at 1,600 Hz.
-
-If no number of turns will do, the current is **reduced** by the fewest steps of 0.1 dB at which
-some number does. Every good seat has to stay good, or the layout is rejected. A reduced layout is
-ranked like any other, and all its figures are for the lower current, in the table too. If it's the
-chosen one, the heading says so:
-
-    Reduced  by 0.4 dB to suit the amplifier
-
-Every seat is that much weaker, so a reduced loop has less margin for steel in the floor. Advice on
-a larger amplifier is only given for a rejected layout, and says what its full current needs.
-
-One awkward seat can get a layout rejected. So each rejected layout is also **turned down** until it
-fits both ratings, whatever good seats that costs. If the most even of those has more good seats
-than the chosen layout, or has any when there's no layout, the report says so:
-
-    Turned down, this amplifier could drive a perimeter with 54 good seats, giving up:
-      Greeter  (6, 0.3)  weak
-
-It isn't chosen for you. If you can do without those seats, leave them out of the file and run
-again, to get the wire and the current for the rest. To leave out part of a block, split the block.
-With `seatings`, each row begins with its seating's name.
-
-The **most even** layout has the most good seats, then the smallest spread from weakest to
-strongest, and then the least wire. Spreads of over 60 dB count as equal.
-
-The listed levels are for the current as it's printed. It has more than two places where fewer
-would change a seat's verdict.
-
-Up to about five routes each way, it compares every layout, in a few seconds. With more, it compares
-the outermost ring, alone and with each straight crossing, the layouts with the fewest bends at
-junctions, and every plain rectangle, and says that it was cut short. If there are over 100,000
-rectangles, it takes those whose sides lie on **25 of the routes' lines each way**: the first, the
-last, and the others evenly picked by their order. A way with fewer lines keeps them all.
-
-A few well-chosen routes can still do better than a fine grid. `--effort N` looks further. At its
-most, 20, that can take a minute and 4 GB of memory. The rectangles of a fine grid take about two
-seconds for each thousand seats. A route with thousands of corners can take minutes at any effort,
-so follow a curved wall in steps of 10 cm or more.
-
-On the map, a forbidden area's `#` is drawn over the wire, and seats go on top. If the wire shares a
-cell with a forbidden area, a line under the key says so. Go by the listed points there.
-
-The field is that of a wire in free space. Steel in a floor weakens it, so check the laid loop with
-a field meter.
-
-## One loop for several seatings
-The wire is laid once, so list each use of the hall under `seatings`:
-```json
-{
-  "room": {"width": 16, "length": 10},
-  "amplifier": {"amps": 5, "volts": 12},
-  "routes": [[[0, 0], [16, 0], [16, 10], [0, 10], [0, 0]], [[8, 0], [8, 10]]],
-  "seatings": [
-    {"name": "Lunch", "seats": [
-      {"name": "West", "at": [1.5, 2], "columns": 5, "rows": 4, "spacing": [1, 2]},
-      {"name": "East", "at": [10.5, 2], "columns": 5, "rows": 4, "spacing": [1, 2]}
-    ]},
-    {"name": "Dance", "seats": [
-      {"name": "Floor", "at": [5, 3], "columns": 5, "rows": 4, "spacing": [1.5, 1.5], "height": 1.7}
-    ]}
-  ]
-}
-```
-For lunch alone, this hall would get a figure-eight that leaves four dancers with no signal. For
-both it gets the perimeter, with 2.18 A for lunch and 2.78 A for a dance. The report gives the wire
-once, and then each seating's current, map and seats, as in
-[examples/seatings.txt](examples/seatings.txt).
+### Several seatings
+The wire is laid once, but a hall may be used for both lunches and dances. List each use under
+`seatings`, with a different name, as [examples/seatings.json](examples/seatings.json) does. The
+program then chooses one wire for them all, and gives each seating its own current, map and list, as
+in [examples/seatings.txt](examples/seatings.txt). It adds up the good seats of all the seatings, so
+a large seating counts for more than a small one.
 
 With `seatings`, the top-level `seats` may be empty or left out. Any that it lists, such as a
-pianist's, are **shared**: they come first in every seating, and count once in each. A seating's own
-list may be empty only if there are shared seats. Different seatings may use the same place, but not
-the same name.
+pianist's, are shared, which means that they count once in every seating.
 
-- Every seating has the same circuit and turns, and its own full current.
-- For a given number of turns, each seating is reduced by the fewest steps that fit both ratings.
-  That number will do if no seating loses a good seat. The layout gets the one whose largest
-  reduction is least, and then the fewest.
-- A layout is rejected if no number will do, or if some seating has no field at any of its seats.
-- Layouts are ranked by the good seats of all the seatings together, then by the widest of their
-  spreads, and then by wire. So a large seating counts for more than a small one.
-- Advice on a larger amplifier says what the largest full current needs.
-
-If nobody can reset the amplifier between uses, pass `--one-current`. Every seating then gets the
-current that all their seats would get as one list, with a shared seat in it once for each seating.
-A seating may have fewer good seats than its own current would give it, or even none. The option
-changes nothing for a file without `seatings`.
-
-## Which click of the knob
-If the amplifier's knob isn't marked in amps, say how many equal clicks it has, as in
-`"amplifier": {"amps": 5, "volts": 12, "clicks": 20}`. Click k gives `amps` × k / `clicks`, so the
-last gives all of `amps`. The report then has a Knob line before each Voltage line, one for each
-seating:
+### A knob with clicks
+If your amplifier's knob isn't marked in amps, give its number of `clicks`. The last click supplies
+all of `amps`, and the others are equal steps up to it. Each seating then gets a Knob line:
 
     Current  2.18 A (the amplifier has 5 A)
     Knob     click 9 of 20
-    Voltage  8.85 V at 1600 Hz (it has 12 V)
 
-It gives the click whose current is nearest to the printed one, and the lower of two that are as
-near. But it never gives a click that would need more voltage than the amplifier has. If the nearest
-would, it gives the highest that doesn't. If even click 1 would, it exits with 1, and says:
+That's the click nearest to the current, of those that the amplifier has enough voltage for. If even
+the first click needs too much, the line says "none".
 
-    Knob     none: even the lowest click needs too much voltage
-
-The voltage, the Seats line, the map and the usual list are for the Current line, and not for the
-click. Here click 9 is 2.25 A, which makes every seat 0.3 dB stronger. If a click changes any seat's
-verdict, a line straight after the Knob line gives the seating's counts at that click:
+The rest of the report is for the Current line, and not for the click. If the click would change
+whether any seat is weak, good or too strong, a warning gives the counts at that click, and the
+seats that change are listed under the map:
 
     Warning  at that click: 12 weak, 42 good, 0 too strong
 
-The seats that change are then listed after that seating's map and any other list, weakest first,
-with their levels and verdicts at the click. The rest of the report is the same as without `clicks`.
+## Options and exit codes
+Run it as `hearing-loop [OPTIONS] [FILE]`. With no file, it reads standard input.
+
+| Option | What it does |
+|-|-|
+| `--all-seats` | Lists the level at every seat. |
+| `--one-current` | Gives every seating the same current, in case nobody can reset the amplifier between uses. It changes nothing for a file without `seatings`. |
+| `--effort N` | Searches N times as far, if there are too many layouts to compare. N is from 1 to 20, and is 1 unless you give it. |
+
+| Exit code | What it means |
+|-|-|
+| 0 | It printed a layout, which may still have weak seats. |
+| 1 | There's no layout, or some seating has no click that can be used. |
+| 2 | The file or an option was wrong. |
+| 3 | The output couldn't be written. |
+| 141 | The output went to a pipe that was closed. |
+
+## Cautions
+- **Nothing has been compared with a real loop.** The program works out the vertical field of a
+  wire in free space. Steel in a floor weakens that, so check the laid loop with a field meter. A
+  reduced current leaves less margin for steel.
+- Only the seats that you list are judged, so a loop may leave out a dance floor, or be much too
+  strong there.
+- The lead from the amplifier isn't routed or drawn, so keep it out of forbidden areas yourself.
+- With `--one-current`, a seating may get fewer good seats than its own current would give it, or
+  even none. A coarse knob can cost good seats too, so look for the Warning line.
+- With up to about five routes each way, it compares every layout, in a few seconds. With more, it
+  compares only some, and says so. A few well-chosen routes can do better than a fine grid.
+- A high `--effort` is costly. With seven routes each way and about 150 seats, `--effort 20` takes
+  half a minute and 2 GB of memory. With 12 such seatings it takes two or three minutes and 5 GB,
+  and more seats take longer still.
+- A fine grid of routes takes about two seconds for each thousand seats. A route with thousands of
+  corners can take minutes at any effort, so follow a curved wall in steps of 10 cm or more.
 
 ## How far to trust it
-**Proved**
-- A layout's wire is one closed circuit.
-- If the amplifier can drive any layout that was compared, one of those is chosen. None of the
-  others is more even, or as even with less wire. The same goes for the best of each shape.
-- In every seating, the calculated current and voltage are within the amplifier's ratings, for the
-  chosen layout and for the best of each shape. All the seatings have the same whole number of
-  turns, up to `max_turns`.
-- Reducing a current costs no good seat, and takes the fewest steps that fit the ratings with those
-  turns. The turns are those whose largest reduction is least, and then the fewest.
-- A layout with a field in every seating is only rejected if no allowed number of turns can drive
-  it, even reduced, without losing a good seat.
-- No current that's a whole number of 0.1 dB steps higher or lower gives a seating more good seats,
-  not counting seats with no field at all. A current between two steps sometimes gives a few more
-  (see [REVIEWS.md](REVIEWS.md)). With `--one-current`, this holds for all the seatings' seats
-  together, and every seating gets the same current.
-- The chosen layout's wire length, currents, voltages, counts and spreads are worked out from its
-  own circuit. Each seat's level is for that circuit, its turns and its seating's printed current.
-- Each seat is counted once in its seating, as weak, good or too strong, according to its level. A
-  layout's counts are the sums of its seatings', and its spread is the widest of theirs.
-- Advice on a larger amplifier is for the most even layout that was compared, at its full currents.
-  There's advice just when the amplifier can't drive that layout, or any other that's as even.
-- What we're told our amplifier could drive, turned down, is a rejected layout with more good seats
-  than the chosen one. Its calculated current and voltage are within the ratings in every seating,
-  and its counts are for those currents. If any rejected layout with a field in every seating has
-  more good seats once it's turned down, we're told of one that's at least as even.
-- The chosen click is one that the knob has, and its calculated current and voltage are within the
-  ratings. Of the clicks that fit them, it's the nearest to the printed current, or the lower of
-  two. A click is chosen if any fits. With `--one-current`, all the seatings get the same one.
-- Every seat that's weak at that click is passed, as weak, to one of its seating's lists. A warning
-  is worked out just when the click changes some seat's verdict, and has just the seats that change.
-- A run that lays out a hall only exits with 0 if it has a layout, and with `clicks`, a click for
-  every seating.
-- The report describes the chosen layout, and leaves out no seating. Every weak seat is passed to
-  its seating's list of seats. When seats are marked on the map, no other seat's mark hides a `W`.
-- In the map's cells, every part of every forbidden area is a `#`, unless a seat is in that cell.
-- The steps that read the file keep every seating and its name, every forbidden area in full, and
-  just the stretches of route that were listed. A seating gets as many seats as were listed for it,
-  shared ones included, with no two at the same place and height.
+**Proved.** Stet's prover has shown that these hold for every hall:
+- The wire is one closed circuit, with the same whole number of turns for every seating.
+- The calculated current and voltage are within your amplifier's ratings. That goes for the chosen
+  layout, the best of each shape, a layout that's turned down and any click that you're given.
+- No layout that was compared, and that your amplifier can drive, is more even than the one you get.
+- Reducing a current never costs a good seat. A layout that makes a field in every seating is only
+  rejected if no allowed number of turns would do, even with reduced currents.
+- Raising or lowering a seating's current, in steps of 0.1 dB, gives it no more good seats, not
+  counting seats with no field at all. With `--one-current`, that holds for all the seats together.
+  A current between two steps sometimes gives a few more.
+- Each seat is counted once in its seating, and its level is the one that the printed wire, turns
+  and current make. Every seat that's weak, at that current or at the click, is picked for a list.
+- You're given the nearest click that fits the ratings, and with `--one-current` every seating gets
+  the same one.
+- Only a seat's mark can hide a forbidden area on the map.
 
-What the proofs leave out:
-- That a click serves the seats as well as the Current line does. A coarse knob may serve none.
-- The formulas for the field, the level, the current, a click's current, the impedance and a turn's
-  length, which are taken as they're written.
-- The search for layouts, the rest of reading the file, and how the report's text is put together.
-  These are only tested, as listed below.
-- That a run never stops with a panic.
+The proofs take the formulas for the field, the current and the voltage as they're written. They
+stop where the figures are put into words, and they don't show that the program never crashes.
 
-**Checked on every run.** Each check is proved to let nothing wrong through. If one failed, the
-program would stop without printing a layout.
-- Every millimeter of the chosen wire is on a route, and it touches no forbidden area. The lead
-  isn't checked, since the file doesn't say where it runs.
-- The digits for a current or a voltage read back within half a percent of the calculated figure.
-  For a layout that we could use, they're within the ratings, and so is the voltage that the rounded
-  current needs. For one that's out of reach, they're at least what it needs.
-- A seating's rounded current gives each of its seats the verdict that it was counted under.
+**Checked on every run.** If one of these failed, the program would stop without printing a layout:
+- The chosen wire stays on your routes, and touches no forbidden area.
+- Each printed current and voltage is within half a percent of the calculated one, and is within
+  your ratings unless it's advice on a larger amplifier.
+- Rounding a current doesn't change whether any seat is weak, good or too strong.
 
-**Only tested**
-- The field, against a textbook formula and two other ways of summing it.
-- The resistance, inductance and voltage, against handbook formulas and a sum of small steps.
-- That the search finds every layout once, against brute-force models, for up to four routes each
-  way. One of them checks that a search that's cut short still has the outermost rings.
-- That such a search has each permitted rectangle once, against trying them all for up to seven
-  routes each way, and which ones it has beyond 100,000.
-- That a full current puts 400 mA/m midway between the good seats, and is the smaller of two that
-  serve as many. Reductions and rejections start from that current.
-- That a layout is turned down by the fewest steps, with the right turns, and the list of the seats
-  that it gives up.
-- How many layouts are counted as rejected, and the rest of what the exit codes mean.
-- That advice on a larger amplifier is for the largest of the currents, and that `--one-current`
-  is passed on from the command line.
-- That `clicks` changes nothing but the Knob lines, the warnings and their lists, and that the
-  digits of the current and of `amps` are read exactly when clicks are compared.
-- The rest of reading the file, such as the ratings, `clicks` and where each seat is.
-- Printing the report and the map, including that each seating's block has its own figures, click
-  and Warning line, the counts on that line, and the order of each list.
-- Which cell of the map a point is in, and the note that the wire passes close to a forbidden area.
+**Only tested.** These are checked on examples, and most of them also on hundreds of random halls,
+against a separate, slow version of the program:
+- The formulas agree with textbook ones, and with other ways of working them out.
+- The search finds the layouts that it should.
+- The file and the options are read correctly, and the report and the map are printed correctly.
+- Before any reduction, the current puts the standard strength midway between the good seats.
+- A layout is turned down no further than it has to be, and the right seats are given up.
+- Giving `clicks` changes nothing in the report but the Knob lines, the warnings and their lists.
 
-A separate checker, [test/random_halls.py](test/random_halls.py), reads the reports for 600 random
-halls, half of them measured to the millimeter and with fractional ratings. It checks the path, and
-the weak seats and forbidden areas on the map, and works out the wire length, the voltage, each
-seat's level and the current's digits for itself. It also assesses every layout, to see that the
-choice, or a "No layout", is deserved, and turns down every rejected one. Each hall with a layout is
-run again with ratings that only just do, and with ones that just don't, both for its own current
-and for the lowest that it could be reduced to.
-[test/random_seatings.py](test/random_seatings.py) does likewise for 150 halls with seatings, with
-and without `--one-current`, and with ratings around the lowest currents.
-[test/random_knobs.py](test/random_knobs.py) compares the reports for 600 halls with and without
-`clicks`, and works out each Knob line, and each seat's level at the click, for itself. It also
-tries ratings that make a tie, and ones that only just do for a click, or just don't.
+## For programmers
+[NOTES.md](NOTES.md) has the rules that must always hold, and the finer ones that this page leaves
+out. The claim for each of those numbered rules has its number in a comment, and most are in
+[src/plan_rules.stet](src/plan_rules.stet), [src/tuning.stet](src/tuning.stet) and
+[src/briefing.stet](src/briefing.stet). Rule 12 is only tested.
 
-Nothing has been compared with a real loop.
+The tests in src/runs/ run the whole command, with a file for each feature. The scripts in test/ run
+the built program on very large halls, and on random ones, which they check against
+[test/model.py](test/model.py). `stet prove --thorough` checks the proofs, and
+`stet test --thorough --scripts` runs the tests.

@@ -2,12 +2,18 @@
 import server/scenarios { CommandResult, run_command, start_command }
 import ../main { case_file, lunch, lunch_report, run_changed, with_tool }
 
+const readme: [u8] = embed "../../README.md"
+
 test "prints the lunch hall's report, from a file or from standard input" with scenarios {
   with_tool(() => {
     expected = CommandResult { stdout: lunch_report.utf8_lossy() }
     expect run_command("lunch.json") == expected
     expect run_command("", input: lunch.utf8_lossy()) == expected
   })
+}
+
+test "README.md shows that hall and that report" {
+  expect readme.contains(lunch) and readme.contains(lunch_report)
 }
 
 test "--all-seats lists each seat once" with scenarios {
